@@ -1,0 +1,38 @@
+const from_top = "view: top\na nc * o b nc\nc nc o o d nc\ne nc o o f nc\n"
+const from_below = "view: underside\nB nc o * A nc\nD nc o o C nc\nF nc o o E nc\n"
+
+fn heading(board: Str, connector: Str) -> Text { "board: {board}\nconnector: {connector}\n" }
+
+// Returns the names that meet on each connector, or why the pictures don't fit.
+fn meetings(text: Str) -> Text {
+  joints = assemble(pictures.read_all("f", text)) catch Misfit(misfit) { return misfit.reason() }
+  var found = List<Text>()
+  for joint in joints {
+    found.push("{joint.name()}:")
+    for pin in 0..joint.pin_count() { found.push(joint.contact(pin).map(it => it.name).join("")) }
+  }
+
+  found.join(" ")
+}
+
+test "pins meet across views, on the connector of the same name" {
+  text =
+    heading("P", "H1") + from_top + heading("P", "H2") + from_top + heading("Q", "h1") + from_below
+  expect meetings(text) == "H1: aA bB cC dD eE fF H2: a b c d e f"
+}
+
+test "a board has one picture of a connector" {
+  expect meetings(heading("P", "H1") + from_top + heading("p", "H1") + from_below)
+    == "this is a second picture of P's H1 (f:1)"
+}
+
+test "pictures of different lengths don't fit" {
+  expect meetings(heading("P", "H1") + from_top + heading("Q", "H1") + from_top + "NC o o NC")
+    == "Q's H1 has 8 pins, but P's H1 (f:1) has 6"
+}
+
+test "a wrong view is caught" {
+  wrong = from_below.replace("underside", "top")
+  expect meetings(heading("P", "H1") + from_top + heading("Q", "H1") + wrong)
+    .starts_with("Q's H1 is the mirror image of P's H1 (f:1), so")
+}
