@@ -1,0 +1,113 @@
+// What can be wrong with the pins that meet on one contact.
+import ./labels { Label, Role, Volts }
+
+pub table Problem   | text: Str {
+  voltage_mismatch  | "mismatched voltages"
+  competing_outputs | "competing outputs"
+  unsupplied_input  | "nothing supplies"
+}
+
+// Returns the positions of the pins that are involved in the problem. It's empty if the contact
+// doesn't have that problem.
+pub fn culprits(problem: Problem, contact: [Label]) -> List<Int> {
+  claim result.is_empty() == not has(contact, problem)
+
+  match problem {
+    :voltage_mismatch if voltages_differ(contact) =>
+      positions(contact, role => voltage(role) is not none)
+    :competing_outputs if outputs_compete(contact) => positions(contact, role => can_drive(role))
+    :voltage_mismatch | :competing_outputs => []
+    :unsupplied_input => unsupplied(contact)
+  }
+}
+
+fn voltage(role: Role) -> Volts? {
+  match role {
+    :supply(volts) | :load(volts) | :output(volts) | :input(volts) | :bus(volts) => volts
+    :ground => 0
+    :unconnected => none
+  }
+}
+
+fn always_drives(role: Role) -> Bool { role is :supply(_) | :output(_) }
+fn can_drive(role: Role) -> Bool { always_drives(role) or role is :bus(_) }
+
+fn voltages_differ(contact: [Label]) -> Bool {
+  first = contact.first_where(pin => voltage(pin.role) is not none) else return false
+  contact.any(pin => voltage(pin.role) is not none and voltage(pin.role) != voltage(first.role))
+}
+
+fn outputs_compete(contact: [Label]) -> Bool {
+  driver = contact.find_where(pin => always_drives(pin.role)) else return false
+  positions(contact, role => can_drive(role)).any(other => other != driver)
+}
+
+fn unsupplied(contact: [Label]) -> List<Int> {
+  claim result.is_empty() == not has(contact, :unsupplied_input)
+
+  has_power = contact.any(pin => pin.role is :supply(_))
+  has_signal = contact.any(pin => can_drive(pin.role))
+  positions(
+    contact,
+    role => (role is :load(_) and not has_power) or (role is :input(_) and not has_signal),
+  )
+}
+
+fn positions(contact: [Label], matches: fn(Role) -> Bool) -> List<Int> {
+  claim every at in result { 0 <= at < contact.size and matches(contact[at].role) }
+  claim every at, pin in contact {
+    if matches(pin.role) { result.has(at) }
+  }
+
+  var found = List<Int>()
+  for at, pin in contact {
+    if matches(pin.role) { found.push(at) }
+  }
+
+  found
+}
+
+// The rules again, a pair of pins at a time. They share nothing with the code above.
+pub spec fn has(contact: [Label], problem: Problem) -> Bool {
+  match problem {
+    :voltage_mismatch => any a in contact {
+      any b in contact { disagree(a.role, b.role) }
+    }
+    :competing_outputs => any i, a in contact {
+      any j, b in contact { i != j and fights(a.role, b.role) }
+    }
+    :unsupplied_input => any a in contact {
+      a.role is :load(_) | :input(_) and every b in contact { not feeds(b.role, a.role) }
+    }
+  }
+}
+
+spec fn disagree(a: Role, b: Role) -> Bool {
+  a is not :unconnected and b is not :unconnected and declared(a) != declared(b)
+}
+
+spec fn declared(role: Role) -> Volts {
+  match role {
+    :supply(volts) | :load(volts) | :output(volts) | :input(volts) | :bus(volts) => volts
+    :ground | :unconnected => 0
+  }
+}
+
+spec fn fights(a: Role, b: Role) -> Bool {
+  a is :supply(_) | :output(_) and b is :supply(_) | :output(_) | :bus(_)
+}
+
+spec fn feeds(giver: Role, taker: Role) -> Bool {
+  giver is :supply(_) or (taker is :input(_) and giver is :output(_) | :bus(_))
+}
+
+// Whatever the rules are, a contact with no problem mustn't short a live supply or burn a pin.
+pub proof fn a_clean_supply_does_no_harm(contact: [Label], supply: Int, other: Int, volts: Volts) {
+  require 0 <= supply < contact.size, 0 <= other < contact.size, other != supply
+  require contact[supply].role == :supply(volts), volts != 0
+  require culprits(:voltage_mismatch, contact).is_empty()
+  require culprits(:competing_outputs, contact).is_empty()
+
+  spec role = contact[other].role
+  claim role == :load(volts) or role == :input(volts) or role == :unconnected
+}
