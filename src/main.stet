@@ -21,6 +21,8 @@ import ./stack
 //
 // A view is top or underside. A label is GND, NC, NAME ground, NAME nc, or NAME ROLE VOLTAGE, where
 // ROLE is supply, load, out, in or io.
+//
+// Exits with 0 if the stack is clean, 1 if it has problems, and 2 if the input is refused.
 data Options { files: List<cli.File> }
 
 Options is cli.Cli { files as "FILE" }
@@ -54,9 +56,10 @@ fn report_error(exit_code: u8, message: Str) -> u8 {
 fn main() -> u8 {
   options = cli.read<Options>("pinstack") catch e { return cli.report(e) }
   joints = read_stack(options.files) catch refused { return report_error(2, refused.message) }
-  io.with_stdout(print => print(report.tables(joints))) catch e {
+  checked = report.of(joints)
+  io.with_stdout(print => print(checked.text)) catch e {
     return report_error(3, "the output is incomplete: {e}")
   }
 
-  0
+  if checked.is_clean { 0 } else { 1 }
 }

@@ -38,10 +38,55 @@ test "prints the pins that meet, from files or from standard input" with scenari
       5  SDA io 3.3V       SDA io 3.3V
       6  NC                NC
 
+    No problems found.
+
     """
   with_tool(() => {
     expect run_command("power radio") == CommandResult { stdout }
     expect run_command("", input: "{power}\n{radio}") == CommandResult { stdout }
+  })
+}
+
+test "flags each problem, and exits with 1" with scenarios {
+  camera = """
+    board: Camera
+    connector: H1
+    view: top
+    TRIG in 3V3  o o  SDA io 3V3
+     RX in 3V3   o o  TX out 3V3
+            GND  o *  VCC load 5V
+    """
+  stdout = """
+    Connector H1
+    Pin  Power             Radio          Camera
+    ! 1  VBAT supply 7.4V  VIN load 7.4V  VCC load 5V
+      2  GND               GND            GND
+    ! 3  TX out 3.3V       RXD in 3.3V    TX out 3.3V
+      4  RX in 3.3V        TXD out 3.3V   RX in 3.3V
+      5  SDA io 3.3V       SDA io 3.3V    SDA io 3.3V
+    ! 6  NC                NC             TRIG in 3.3V
+
+    H1 pin 1: mismatched voltages: Power (VBAT supply 7.4V), Radio (VIN load 7.4V), Camera (VCC load 5V)
+    H1 pin 3: competing outputs: Power (TX out 3.3V), Camera (TX out 3.3V)
+    H1 pin 6: unsupplied input: Camera (TRIG in 3.3V)
+
+    3 problems found.
+
+    """
+  with_tool(() => {
+    write_file("camera", camera)
+    expect run_command("power radio camera") == CommandResult { exit_code: 1, stdout }
+  })
+}
+
+test "a misspelled connector doesn't pass for a clean stack" with scenarios {
+  with_tool(() => {
+    write_file("other", "board: Other\nconnector: HI\nview: top\nV supply 9V * o GND")
+    run = run_command("power radio other")
+    expect run.exit_code == 1
+    expect run.stdout.ends_with(
+      "HI meets nothing: only Other has a connector of that name\n\n1 problem found.\n"
+    )
   })
 }
 

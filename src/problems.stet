@@ -4,7 +4,7 @@ import ./labels { Label, Role, Volts }
 pub table Problem   | text: Str {
   voltage_mismatch  | "mismatched voltages"
   competing_outputs | "competing outputs"
-  unsupplied_input  | "nothing supplies"
+  unsupplied_input  | "unsupplied input"
 }
 
 // Returns the positions of the pins that are involved in the problem. It's empty if the contact

@@ -32,11 +32,11 @@ test "a pin that always drives competes with any other that can" {
 }
 
 test "a load needs a supply, and an input needs a driver" {
-  expect found([:input(5), :unconnected, :input(5)]) == "nothing supplies [0, 2]"
-  expect found([:output(5), :input(5), :load(5)]) == "nothing supplies [2]"
+  expect found([:input(5), :unconnected, :input(5)]) == "unsupplied input [0, 2]"
+  expect found([:output(5), :input(5), :load(5)]) == "unsupplied input [2]"
 }
 
 test "one problem doesn't hide another" {
   expect found([:supply(5), :supply(3.3)]) == "mismatched voltages [0, 1], competing outputs [0, 1]"
-  expect found([:load(5), :load(3.3)]) == "mismatched voltages [0, 1], nothing supplies [0, 1]"
+  expect found([:load(5), :load(3.3)]) == "mismatched voltages [0, 1], unsupplied input [0, 1]"
 }

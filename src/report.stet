@@ -1,15 +1,94 @@
-// Writes the combined pin tables.
+// Checks a stack, and writes its pin tables and its problems.
 import unicode
+import ./problems { Problem }
 import ./stack { Joint }
 
-pub fn tables(joints: [Joint]) -> Text { joints.map(joint => pin_table(joint)).join("\n") }
+pub data Report { text: Text, is_clean: Bool }
 
-fn pin_table(joint: Joint) -> Text {
+data Finding { pin: Int, problem: Problem, culprits: List<Int> }
+
+pub fn of(joints: [Joint]) -> Report {
+  claim result.is_clean == every joint in joints { is_sound(joint) }
+
+  var text = "", count = 0
+  for at, joint in joints {
+    invariant count >= 0 and (count == 0) == every done in joints[..at] { is_sound(done) }
+
+    found = findings(joint)
+    lines = problem_lines(joint, found)
+    text.add("Connector {joint.name()}\n{pin_table(joint, found)}\n")
+    if not lines.is_empty() { text.add("{lines.join("\n")}\n\n") }
+    count += lines.size
+  }
+
+  text.add(
+    "{if count == 0 { "No problems" } else { count.with_noun("problem", "problems") }} found.\n"
+  )
+  Report { text, is_clean: count == 0 }
+}
+
+spec fn is_sound(joint: Joint) -> Bool {
+  joint.pictures.size > 1 and every pin in 0..joint.pin_count() {
+    every problem: Problem { not problems.has(joint.contact(pin), problem) }
+  }
+}
+
+fn findings(joint: Joint) -> List<Finding> {
+  claim every finding in result {
+    0 <= finding.pin < joint.pin_count()
+      and problems.has(joint.contact(finding.pin), finding.problem)
+  }
+
+  claim every pin in 0..joint.pin_count() {
+    every problem: Problem {
+      if problems.has(joint.contact(pin), problem) {
+        any finding in result { finding.pin == pin and finding.problem == problem }
+      }
+    }
+  }
+
+  var found = List<Finding>()
+  for pin in 0..joint.pin_count() {
+    contact = joint.contact(pin)
+    for problem in Problem.all {
+      culprits = problems.culprits(problem, contact)
+      if not culprits.is_empty() { found.push(Finding { pin, problem, culprits }) }
+    }
+  }
+
+  found
+}
+
+fn pin_table(joint: Joint, found: [Finding]) -> Text {
+  flagged = Set.of(found.map(finding => finding.pin))
   var rows = List<List<Text>>()
   rows.push(["Pin"] + joint.pictures.map(picture => picture.board))
   for pin in 0..joint.pin_count() {
-    rows.push(["{pin + 1}"] + joint.contact(pin).map(label => label.written()))
+    number = "{if flagged.has(pin) { "! " } else { "" }}{pin + 1}"
+    rows.push([number] + joint.contact(pin).map(label => label.written()))
   }
 
-  "Connector {joint.name()}\n" + unicode.format_table(rows, [:right])
+  unicode.format_table(rows, [:right])
+}
+
+fn problem_lines(joint: Joint, found: [Finding]) -> List<Text> {
+  claim result.size == found.size + if joint.pictures.size == 1 { 1 } else { 0 }
+
+  var lines = found.map(finding => finding_line(joint, finding))
+
+  // If the name is misspelled, these pins were compared with nothing, so it mustn't pass.
+  if joint.pictures is [only] {
+    lines.insert(0, "{joint.name()} meets nothing: only {only.board} has a connector of that name")
+  }
+
+  lines
+}
+
+fn finding_line(joint: Joint, finding: Finding) -> Text {
+  pins = finding.culprits.map(at => {
+    picture = joint.pictures[at]
+    "{picture.board} ({picture.pinout.pins[finding.pin].written()})"
+  })
+
+  "{joint.name()} pin {finding.pin + 1}: {finding.problem.text}: {pins.join(", ")}"
 }

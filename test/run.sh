@@ -23,6 +23,10 @@ printf 'board: B\nconnector: H1\nview: underside\nGND o * V load 5V\n' > b
 expect_exit 0 "$PROGRAM" a b
 expect_text out '1  V supply 5V  V load 5V'
 
+sed 's/load 5V/supply 3V3/' b > c
+expect_exit 1 "$PROGRAM" a c
+expect_text out 'H1 pin 1: mismatched voltages: A (V supply 5V), B (V supply 3.3V)'
+
 expect_exit 2 "$PROGRAM" missing
 expect_text err 'no such file or folder'
 
