@@ -8,7 +8,6 @@ import system
 import ./pictures { Picture }
 import ./report
 import ./source
-import ./stack
 
 // Shows which pins meet when circuit boards are stacked. A FILE holds pictures like this one, in
 // which * is the pin in the corner that all the boards share. With no FILE, reads standard input.
@@ -39,11 +38,11 @@ fn read_pictures(file: cli.File?) -> List<Picture> {
   }
 }
 
-fn read_stack(files: [cli.File]) -> List<stack.Joint> {
+fn check(files: [cli.File]) -> report.Report {
   var all = List<Picture>()
   if files.is_empty() { all = read_pictures(none) }
   for file in files { all.append(read_pictures(file)) }
-  stack.assemble(all) catch misfit {
+  report.check(all) catch misfit {
     fail Refused { message: "{misfit.picture.file}:{misfit.picture.line}: {misfit.reason()}" }
   }
 }
@@ -55,8 +54,7 @@ fn report_error(exit_code: u8, message: Str) -> u8 {
 
 fn main() -> u8 {
   options = cli.read<Options>("pinstack") catch e { return cli.report(e) }
-  joints = read_stack(options.files) catch refused { return report_error(2, refused.message) }
-  checked = report.of(joints)
+  checked = check(options.files) catch refused { return report_error(2, refused.message) }
   io.with_stdout(print => print(checked.text)) catch e {
     return report_error(3, "the output is incomplete: {e}")
   }

@@ -1,5 +1,7 @@
 // Checks a stack, and writes its pin tables and its problems.
 import unicode
+import ./labels { Label }
+import ./pictures { Picture }
 import ./problems { Problem }
 import ./stack { Joint }
 
@@ -7,7 +9,28 @@ pub data Report { text: Text, is_clean: Bool }
 
 data Finding { pin: Int, problem: Problem, culprits: List<Int> }
 
-pub fn of(joints: [Joint]) -> Report {
+pub fn check(all: [Picture]) -> Report {
+  // A clean stack never has two boards that declare different supply voltages for one contact.
+  claim if succeeds and result.is_clean {
+    every a in all {
+      every b in all {
+        if stack.connector_key(a) == stack.connector_key(b) {
+          supplies_agree(a.pinout.pins, b.pinout.pins)
+        }
+      }
+    }
+  }
+
+  of(stack.assemble(all))
+}
+
+spec fn supplies_agree(a: [Label], b: [Label]) -> Bool {
+  a.size == b.size and every pin in 0..a.size {
+    if a[pin].role is :supply(x) | :load(x) and b[pin].role is :supply(y) | :load(y) { x == y }
+  }
+}
+
+fn of(joints: [Joint]) -> Report {
   claim result.is_clean == every joint in joints { is_sound(joint) }
 
   var text = "", count = 0

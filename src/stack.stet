@@ -35,14 +35,26 @@ pub fn Misfit.reason(self) -> Text {
   }
 }
 
-fn connector_key(picture: Picture) -> Text { unicode.name_key(picture.connector) }
+pub fn connector_key(picture: Picture) -> Text { unicode.name_key(picture.connector) }
 
 pub fn assemble(all: [Picture]) -> List<Joint> {
+  // No picture is left out of the joint for its connector.
+  claim if succeeds {
+    every a in all {
+      any joint in result {
+        every b in all {
+          joint.pictures.has(b) == (connector_key(b) == connector_key(a))
+        }
+      }
+    }
+  }
+
   all.group_by(picture => connector_key(picture)).values().map(group => join(group))
 }
 
 fn join(group: [Picture]) -> Joint {
   require group.size > 0
+  claim if succeeds { result.pictures == group }
 
   first = group[0]
   var by_board = Map<Text, Size>()
