@@ -42,3 +42,57 @@ test "a character that could hide or reorder a label is refused" {
   expect refusal("GND * o A{each("\u{1b}", "\u{202e}", "\r")} nc")
     == "1: this line has a control character"
 }
+
+test "a sideways picture has labels above and below, read downward" {
+  picture = """
+     VBAT
+    supply      TX
+     7.4V  GND  out
+                3V3
+       o     o   *
+       o     o   o
+       NC  SDA  AGND
+            io
+            5V ground
+    """
+  expect summary(picture)
+    == "VBAT supply 7.4V, GND, TX out 3.3V / NC, SDA io 5V, AGND ground [(0, 2)]"
+}
+
+test "a square or a single pair can be drawn either way" {
+  expect summary(each("GND * o NC\nNC o o GND", "GND NC\n*   o\no   o\nNC  GND"))
+    == "GND, NC / NC, GND [(0, 0)]"
+  expect summary("GND\n*\no\nNC") == "GND / NC [(0, 0)]"
+}
+
+test "columns are counted as they're shown, and not in bytes" {
+  expect summary("電源 e\u{301}é B\nnc   nc nc\n*    o  o\no    o  o\nNC   NC NC")
+    == "電源 nc, e\u{301}é nc, B nc / NC, NC, NC [(0, 0)]"
+}
+
+test "a sideways word belongs to exactly one pin" {
+  pins = "*   o   o\no   o   o\nNC  NC  NC"
+  expect refusal("NC GND  NC\n{pins}") == "accepted"
+  expect refusal(" GND NC  NC\n{pins}")
+    == "1: `GND` has to line up with one pin, but lines up with 0"
+  expect refusal("RESET   NC\n{pins}")
+    == "1: `RESET` has to line up with one pin, but lines up with 2"
+  expect refusal("NC  NC  NC  GND\n{pins}")
+    == "1: `GND` has to line up with one pin, but lines up with 0"
+}
+
+test "a sideways pin has exactly one label" {
+  pins = "*   o   o\no   o   o\nNC  NC  NC"
+  expect refusal("NC      NC\n{pins}")
+    == "2: the pin in column 5 has no label: write NC if it's unused"
+  expect refusal("NC  NC  NC\n{pins}\nGND").starts_with("3: can't read `NC GND`, the label of")
+}
+
+test "sideways rows lie one above the other" {
+  expect refusal(each("* o o", "* o o\nNC\no o o", "* o o\no o o GND", "GND * o o\no o o"))
+    == "1: expected two lines of nothing but pins, with labels above and below"
+  expect refusal(each("* o o\no o", "* o o\n o o o"))
+    == "2: these pins don't line up with those above them"
+  expect refusal("NC\tNC\n*\to\no\to\nNC\tNC")
+    == "1: a tab has no fixed width, so a sideways picture has to use spaces"
+}

@@ -4,7 +4,10 @@ import unicode
 // Says why a file can't be used, and which line to look at.
 pub data Refusal { line: Int, reason: Text }
 
-pub data Line { number: Int, text: Str, words: List<Str> } where words.size > 0
+// A word covers the columns from `start` up to `end`, as a terminal or an editor shows them.
+pub data Word { text: Str, start: Int, end: Int }
+
+pub data Line { number: Int, text: Str, words: List<Word> } where words.size > 0
 
 pub fn Line.refusal(self, reason: Str) -> Refusal { Refusal { line: @number, reason } }
 
@@ -13,10 +16,10 @@ pub fn lines(text: Str) -> List<Line> {
   var found = List<Line>()
   for index, line in text.trim_prefix("\u{feff}").lines() {
     number = index + 1
-    words = unicode.words(line)
+    words = words_in(line)
 
     // A comment's # stands alone, so that a row isn't lost when its first pin is called #RESET.
-    if words.is_empty() or words[0] == "#" { continue }
+    if words.is_empty() or words[0].text == "#" { continue }
     for char in line.chars {
       if char != '\t' and char.is_unsafe_to_print() {
         fail Refusal { line: number, reason: "this line has a control character" }
@@ -27,4 +30,18 @@ pub fn lines(text: Str) -> List<Line> {
   }
 
   found
+}
+
+fn words_in(line: Str) -> List<Word> {
+  var found = List<Word>(), rest = line, column = 0
+  loop {
+    (gap, after_gap) = unicode.split_prefix_where(rest, char => char.is_space())
+    (text, after_word) = unicode.split_prefix_where(after_gap, char => not char.is_space())
+    if text.is_empty() { return found }
+
+    start = column + unicode.display_width(gap)
+    column = start + unicode.display_width(text)
+    found.push(Word { text, start, end: column })
+    rest = after_word
+  }
 }
