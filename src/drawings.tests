@@ -96,3 +96,30 @@ test "sideways rows lie one above the other" {
   expect refusal("NC\tNC\n*\to\no\to\nNC\tNC")
     == "1: a tab has no fixed width, so a sideways picture has to use spaces"
 }
+
+test "outlines and leader lines are skipped" {
+  upright = """
+                     +---+
+    VEE load -12V -- |* o| -- GND
+       D- io 3.3V ---|o o|--- NC
+                     +---+
+    """
+  sideways = """
+     VEE   GND
+     load
+     -12V
+      │     │
+    ┌─┴─────┴─┐
+    │ *     o │
+    │ o     o │
+    └─┬─────┬─┘
+      D-    NC
+      io
+     3.3V
+    """
+  expect summary(each(upright, sideways)) == "VEE load -12V, GND / D- io 3.3V, NC [(0, 0)]"
+}
+
+test "a sign that has strayed from its voltage isn't taken for a leader line" {
+  expect refusal("VEE load - 12V * o GND").ends_with("it has too many words for one pin")
+}

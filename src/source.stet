@@ -11,7 +11,7 @@ pub data Line { number: Int, text: Str, words: List<Word> } where words.size > 0
 
 pub fn Line.refusal(self, reason: Str) -> Refusal { Refusal { line: @number, reason } }
 
-// Returns the lines that aren't blank or comments.
+// Returns the lines that have words, apart from comments. Outlines and leader lines aren't words.
 pub fn lines(text: Str) -> List<Line> {
   var found = List<Line>()
   for index, line in text.trim_prefix("\u{feff}").lines() {
@@ -35,13 +35,21 @@ pub fn lines(text: Str) -> List<Line> {
 fn words_in(line: Str) -> List<Word> {
   var found = List<Word>(), rest = line, column = 0
   loop {
-    (gap, after_gap) = unicode.split_prefix_where(rest, char => char.is_space())
-    (text, after_word) = unicode.split_prefix_where(after_gap, char => not char.is_space())
+    (gap, after_gap) = unicode.split_prefix_where(rest, char => is_gap(char))
+    (text, after_word) = unicode.split_prefix_where(after_gap, char => not is_gap(char))
     if text.is_empty() { return found }
 
     start = column + unicode.display_width(gap)
     column = start + unicode.display_width(text)
-    found.push(Word { text, start, end: column })
+    if not is_stroke(text) { found.push(Word { text, start, end: column }) }
     rest = after_word
   }
+}
+
+// The range holds Unicode's box-drawing characters.
+fn is_gap(char: Char) -> Bool { char.is_space() or char is '|' | '\u{2500}'..='\u{257f}' }
+
+// A lone - stays a word, since it could be a voltage's sign.
+fn is_stroke(word: Str) -> Bool {
+  word.size > 1 and word.bytes.all(byte => byte is '-' | '+' | '=')
 }
