@@ -12,3 +12,15 @@
 4. Differently declared supply voltages on one contact are always reported.
 5. Outputs that compete, and inputs that nothing supplies, are always reported.
 6. A stack is only called clean if every picture was read and no problem was found.
+
+## Other rules that a user would notice
+- The first refusal ends the run, and no table is printed. A file with no picture is refused.
+- Pictures of one connector are refused if their pin counts differ, or if two are from the same board. Pad a shorter header with NC.
+- A connector that only one board has counts as a problem, since its name may be misspelled.
+- Each picture has its own `board:`, `connector:` and `view:` lines, in any order, above its drawing.
+- Case doesn't matter in board and connector names, headings, roles or voltages. A pin is always a small `o`.
+- A pin's name means nothing, even if it's `5V`. The exceptions are `GND` and `NC` when they stand alone.
+- An input that's tied to ground is reported, as mismatched and unsupplied, since it looks just like a signal that landed on the wrong pin.
+- A voltage that's finer than a microvolt is refused, and never rounded.
+- A connector of two or four pins has no mirror image that the marker would reveal, so a wrong view on one isn't caught. With four pins it swaps pins 2 and 3. Seen from the top with the marker at the top left, pin 2 is to the right of it.
+- Files are UTF-8. Outside comments, a control character other than a tab is refused.

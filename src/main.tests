@@ -79,6 +79,22 @@ test "flags each problem, and exits with 1" with scenarios {
   })
 }
 
+const satellite: [u8] = embed "../examples/satellite.txt"
+
+test "the example has its three mistakes" with scenarios {
+  with_tool(() => {
+    run = run_command("", input: satellite)
+    expect run.exit_code == 1
+    expect run.stdout.lines().last_items(5) == [
+      "H1 pin 4: mismatched voltages: Power (5V supply 5V), Radio (VCC load 3.3V)",
+      "H1 pin 7: competing outputs: Computer (TX out 3.3V), Radio (TXD out 3.3V)",
+      "H1 pin 8: unsupplied input: Computer (RX in 3.3V), Radio (RXD in 3.3V)",
+      "",
+      "3 problems found.",
+    ]
+  })
+}
+
 test "a misspelled connector doesn't pass for a clean stack" with scenarios {
   with_tool(() => {
     write_file("other", "board: Other\nconnector: HI\nview: top\nV supply 9V * o GND")
