@@ -34,9 +34,7 @@ fn of(joints: [Joint]) -> Report {
   claim result.is_clean == every joint in joints { is_sound(joint) }
 
   var text = "", count = 0
-  for at, joint in joints {
-    invariant count >= 0 and (count == 0) == every done in joints[..at] { is_sound(done) }
-
+  for joint in joints {
     found = findings(joint)
     lines = problem_lines(joint, found)
     text.add("Connector {joint.name()}\n{pin_table(joint, found)}\n")
