@@ -59,7 +59,8 @@ same connector name plug together, as these two do:
 In a sideways picture a label is read downward, and each of its words has to cover the column of
 exactly one pin. Use spaces there, and not tabs. A line that begins with `#` and a space is a comment.
 You can draw outlines and leader lines with `|`, box-drawing characters and runs such as `+--+`. They
-are skipped, so only a label's position says which pin it belongs to.
+are skipped, so only a label's position says which pin it belongs to. Keep them away from the front of
+a voltage: `VEE load -- 12V` is refused, since the line could be a minus sign.
 
 Every pin needs a label, which is a one-word name, a role and usually a voltage (`3.3V`, `3V3`, `-12V`):
 

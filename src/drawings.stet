@@ -1,7 +1,7 @@
 // Finds the pins in a picture, and gives each one its label.
-import ./labels { Label }
+import ./labels { BadLabel, Label }
 import ./orientation { Drawing, Spot, View }
-import ./source { Line, Word }
+import ./source { Line, Refusal, Word }
 
 fn is_marker(word: Word) -> Bool { word.text == "*" }
 fn is_pin(word: Word) -> Bool { word.text == "o" or is_marker(word) }
@@ -36,7 +36,10 @@ fn upright_row(line: Line) -> List<Label> {
     fail line.refusal("expected two pins between two labels, as in `GND o o TX out 3.3V`")
   }
 
-  [label(words[..first], line, "the left pin"), label(words[first + 2..], line, "the right pin")]
+  [
+    label(words[..first], :across, line, "the left pin"),
+    label(words[first + 2..], :across, line, "the right pin"),
+  ]
 }
 
 // Reads lines of labels, two lines of pins, and more lines of labels.
@@ -69,7 +72,7 @@ fn sideways_row(pin_line: Line, label_lines: [Line]) -> List<Label> {
 
   List.filled_by(
     pins.size,
-    at => label(columns[at], pin_line, "the pin in column {pins[at].start + 1}"),
+    at => label(columns[at], :downward, pin_line, "the pin in column {pins[at].start + 1}"),
   )
 }
 
@@ -84,14 +87,27 @@ fn pin_covered(pins: [Word], word: Word, line: Line) -> Int {
   first
 }
 
+type Direction = across | downward
+
 // A missing label isn't taken to mean NC, since it could be a supply that was left out.
-fn label(words: [Word], pin_line: Line, pin: Str) -> Label {
+fn label(words: [Word], direction: Direction, pin_line: Line, pin: Str) -> Label {
   if words.is_empty() {
     fail pin_line.refusal("{pin} has no label: write NC if it's unused")
   }
 
   texts = words.map(word => word.text)
-  labels.parse(texts) catch problem {
-    fail pin_line.refusal("can't read `{texts.join(" ")}`, the label of {pin}: {problem.advice}")
+  found = labels.parse(texts) catch problem { fail unreadable(texts, problem, pin_line, pin) }
+  if words is [_, _, voltage] and may_have_lost_its_sign(voltage, direction) {
+    fail unreadable(texts, :unclear_sign, pin_line, pin)
   }
+
+  found
+}
+
+fn may_have_lost_its_sign(voltage: Word, direction: Direction) -> Bool {
+  voltage.is_after_stroke or (direction == :downward and voltage.is_under_stroke)
+}
+
+fn unreadable(texts: [Str], problem: BadLabel, pin_line: Line, pin: Str) -> Refusal {
+  pin_line.refusal("can't read `{texts.join(" ")}`, the label of {pin}: {problem.advice}")
 }

@@ -1,5 +1,3 @@
-import ./source { Refusal }
-
 // Returns the labels row by row, and then where the markers are.
 fn summary(picture: Str) -> Text {
   drawing = read(source.lines(picture), :top)
@@ -122,4 +120,47 @@ test "outlines and leader lines are skipped" {
 
 test "a sign that has strayed from its voltage isn't taken for a leader line" {
   expect refusal("VEE load - 12V * o GND").ends_with("it has too many words for one pin")
+}
+
+const unclear_sign =
+  "the line before the voltage could be a sign: remove it, or write the sign as in -12V"
+
+test "a line before a voltage could be its sign, so it's refused" {
+  voltage = each("-- 12V", "+- 12V", "─12V", "─ 12V", "━━12V", "╌12V", "┼12V", "== 12V", "-- | 12V")
+  expect refusal("VEE load {voltage} * o GND")
+    == "1: can't read `VEE load 12V`, the label of the left pin: {unclear_sign}"
+  expect refusal("GND * o VEE load {voltage}")
+    == "1: can't read `VEE load 12V`, the label of the right pin: {unclear_sign}"
+}
+
+test "so is one before or just above a voltage that's read downward" {
+  voltage = each("-- 12V", "  ─12V", "   --\n   12V", "    ─\n\n   12V", "  +-\n   |\n   12V")
+  expect refusal("   VEE\n   load\n{voltage}\n   *\n   o\n   GND")
+    .ends_with("can't read `VEE load 12V`, the label of the pin in column 4: {unclear_sign}")
+}
+
+test "lines that can't be a sign are still skipped" {
+  upright = """
+    -- VEE -- load | -12V ─ * o ─ GND
+         D- io │ 3.3V ───── o o ─ NC
+    """
+  ragged = """
+    VEE load -12V -- * o GND
+    D- io       3.3V o o NC
+    """
+  ruled = """
+    │ VEE  │ GND │
+    ├──────┼─────┤
+    │ load │     │
+    ├──────┼─────┤
+    │ -12V │     │
+    │ *    │ o   │
+    │ o    │ o   │
+    | D-   | NC  |
+      --
+    | io   |     |
+    +------+-----+
+    | 3.3V |     |
+    """
+  expect summary(each(upright, ragged, ruled)) == "VEE load -12V, GND / D- io 3.3V, NC [(0, 0)]"
 }

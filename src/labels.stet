@@ -19,6 +19,7 @@ pub table BadLabel | advice: Str {
   unknown_role     | "the second word has to be supply, load, ground, out, in, io or nc"
   no_voltage       | "the role needs a voltage after it, such as 3.3V"
   bad_voltage      | "the third word has to be a voltage such as 3.3V, 3V3 or -12V, in whole microvolts"
+  unclear_sign     | "the line before the voltage could be a sign: remove it, or write the sign as in -12V"
   extra_words      | "it has too many words for one pin"
 }
 

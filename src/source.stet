@@ -5,7 +5,11 @@ import unicode
 pub data Refusal { line: Int, reason: Text }
 
 // A word covers the columns from `start` up to `end`, as a terminal or an editor shows them.
-pub data Word { text: Str, start: Int, end: Int }
+// Strokes aren't words, but one that comes just before a word or just above it could be its sign.
+pub data Word { text: Str, start: Int, end: Int, is_after_stroke: Bool, is_under_stroke: Bool }
+
+// The columns of a piece of an outline or a leader line, other than an upright bar.
+data Stroke { start: Int, end: Int }
 
 pub data Line { number: Int, text: Str, words: List<Word> } where words.size > 0
 
@@ -13,13 +17,15 @@ pub fn Line.refusal(self, reason: Str) -> Refusal { Refusal { line: @number, rea
 
 // Returns the lines that have words, apart from comments. Outlines and leader lines aren't words.
 pub fn lines(text: Str) -> List<Line> {
-  var found = List<Line>()
+  var found = List<Line>(), above = List<Stroke>()
   for index, line in text.trim_prefix("\u{feff}").lines() {
     number = index + 1
-    words = words_in(line)
+    (words, strokes) = split(line, above)
 
     // A comment's # stands alone, so that a row isn't lost when its first pin is called #RESET.
-    if words.is_empty() or words[0].text == "#" { continue }
+    if words.first()?.text == "#" or (words.is_empty() and strokes.is_empty()) { continue }
+    above = strokes
+    if words.is_empty() { continue }
     for char in line.chars {
       if char != '\t' and char.is_unsafe_to_print() {
         fail Refusal { line: number, reason: "this line has a control character" }
@@ -32,24 +38,48 @@ pub fn lines(text: Str) -> List<Line> {
   found
 }
 
-fn words_in(line: Str) -> List<Word> {
-  var found = List<Word>(), rest = line, column = 0
+fn split(line: Str, above: [Stroke]) -> (List<Word>, List<Stroke>) {
+  var words = List<Word>(), strokes = List<Stroke>()
+  var rest = line, end = 0, is_after_stroke = false
   loop {
     (gap, after_gap) = unicode.split_prefix_where(rest, char => is_gap(char))
-    (text, after_word) = unicode.split_prefix_where(after_gap, char => not is_gap(char))
-    if text.is_empty() { return found }
+    first = after_gap.chars.first() else return (words, strokes)
+    (text, after_text) = unicode.split_prefix_where(
+      after_gap,
+      char => not is_gap(char) and is_box_drawing(char) == is_box_drawing(first),
+    )
 
-    start = column + unicode.display_width(gap)
-    column = start + unicode.display_width(text)
-    if not is_stroke(text) { found.push(Word { text, start, end: column }) }
-    rest = after_word
+    start = end + unicode.display_width(gap)
+    end = start + unicode.display_width(text)
+    is_stroke = is_box_drawing(first) or is_ascii_stroke(text)
+    if is_stroke {
+      strokes.push(Stroke { start, end })
+    } else {
+      is_under_stroke = has_short_stroke(above, start, end)
+      words.push(Word { text, start, end, is_after_stroke, is_under_stroke })
+    }
+
+    is_after_stroke = is_stroke
+    rest = after_text
   }
 }
 
-// The range holds Unicode's box-drawing characters.
-fn is_gap(char: Char) -> Bool { char.is_space() or char is '|' | '\u{2500}'..='\u{257f}' }
+// A stroke that's wider than the columns is a table's rule, which nobody would take for a sign.
+fn has_short_stroke(strokes: [Stroke], start: Int, end: Int) -> Bool {
+  first = strokes.partition_point(stroke => stroke.end <= start)
+  last = strokes.partition_point(stroke => stroke.start < end)
+  first < last and strokes[first..last].any(stroke => stroke.end - stroke.start <= end - start)
+}
+
+fn is_gap(char: Char) -> Bool { char.is_space() or is_upright_bar(char) }
+fn is_box_drawing(char: Char) -> Bool { char is '\u{2500}'..='\u{257f}' }
+
+fn is_upright_bar(char: Char) -> Bool {
+  char is '|' | '│' | '┃' | '║' | '┆' | '┇' | '┊' | '┋' | '╎' | '╏' | '╵' | '╷' | '╹' | '╻' | '╽'
+    | '╿'
+}
 
 // A lone - stays a word, since it could be a voltage's sign.
-fn is_stroke(word: Str) -> Bool {
+fn is_ascii_stroke(word: Str) -> Bool {
   word.size > 1 and word.bytes.all(byte => byte is '-' | '+' | '=')
 }
