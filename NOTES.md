@@ -24,4 +24,4 @@
 - A voltage is refused if a line, other than an upright bar, comes just before it. In a sideways picture it's also refused if a line that's no wider than it is just above it. A wider one is a table's rule.
 - A voltage that's finer than a microvolt is refused, and never rounded.
 - A connector of two or four pins has no mirror image that the marker would reveal, so a wrong view on one isn't caught. With four pins it swaps pins 2 and 3. Seen from the top with the marker at the top left, pin 2 is to the right of it.
-- Files are UTF-8. Outside comments, a control character other than a tab is refused.
+- Files are UTF-8. Outside comments, a control character other than a tab is refused. In a comment, only a line break such as a lone CR is, since it would hide the lines after it.

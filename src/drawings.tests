@@ -23,6 +23,14 @@ test "comments, blank lines and an editor's marks are skipped" {
   expect summary(picture) == "GND, NC / #RESET in 5V, NC [(0, 0)]"
 }
 
+test "a comment can't hide a row" {
+  line_break = each("\r", "\u{b}", "\u{c}", "\u{85}", "\u{2028}", "\u{2029}")
+  expect refusal("GND * o NC\n# a note{line_break}V supply 5V o o NC")
+    == "2: this comment has a line break other than LF or CR LF"
+  expect summary("GND * o NC\n  # a note\n#──\n#\n{each("|", "--", "│─")} # in 5V o o NC")
+    == "GND, NC / # in 5V, NC [(0, 0)]"
+}
+
 test "an upright row has two pins and nothing between them" {
   row = each("GND", "GND o", "GND o NC", "GND o o o NC", "GND o NC o", "GND o o NC o", "GND oo NC")
   expect refusal("NC * o NC\n{row}")
@@ -39,6 +47,7 @@ test "an upright pin has exactly one label" {
 test "a character that could hide or reorder a label is refused" {
   expect refusal("GND * o A{each("\u{1b}", "\u{202e}", "\r")} nc")
     == "1: this line has a control character"
+  expect refusal("GND * o NC\n{each("", "+--+")}\u{c}") == "2: this line has a control character"
 }
 
 test "a sideways picture has labels above and below, read downward" {

@@ -21,21 +21,38 @@ pub fn lines(text: Str) -> List<Line> {
   for index, line in text.trim_prefix("\u{feff}").lines() {
     number = index + 1
     (words, strokes) = split(line, above)
-
-    // A comment's # stands alone, so that a row isn't lost when its first pin is called #RESET.
-    if words.first()?.text == "#" or (words.is_empty() and strokes.is_empty()) { continue }
-    above = strokes
-    if words.is_empty() { continue }
-    for char in line.chars {
-      if char != '\t' and char.is_unsafe_to_print() {
-        fail Refusal { line: number, reason: "this line has a control character" }
+    if is_comment(line, words) {
+      // An editor may show the rest as lines of their own, which would be skipped with the comment.
+      if line.chars.any(char => is_line_break(char)) {
+        fail Refusal {
+          line: number,
+          reason: "this comment has a line break other than LF or CR LF",
+        }
       }
+
+      continue
     }
 
-    found.push(Line { number, text: line, words })
+    if line.chars.any(char => char != '\t' and char.is_unsafe_to_print()) {
+      fail Refusal { line: number, reason: "this line has a control character" }
+    }
+
+    if words.is_empty() and strokes.is_empty() { continue }
+    above = strokes
+    if not words.is_empty() { found.push(Line { number, text: line, words }) }
   }
 
   found
+}
+
+// A comment's # comes first and stands alone, so that a row isn't lost when its first pin is called
+// #RESET, or is called # and has an outline before it.
+fn is_comment(line: Str, words: [Word]) -> Bool {
+  words.first()?.text == "#" and unicode.trim(line).starts_with("#")
+}
+
+fn is_line_break(char: Char) -> Bool {
+  char is '\n' | '\u{b}' | '\u{c}' | '\r' | '\u{85}' | '\u{2028}' | '\u{2029}'
 }
 
 fn split(line: Str, above: [Stroke]) -> (List<Word>, List<Stroke>) {
