@@ -27,6 +27,10 @@ pub table BadLabel | advice: Str {
 // such things as 5V or OUT.
 pub fn parse(words: [Str]) -> Label {
   require words.size > 0
+  claim if succeeds { spells(words, result) }
+  claim every label: Label {
+    if spells(words, label) { succeeds and result == label }
+  }
 
   name = words[0]
   if words.size > 1 {
@@ -64,6 +68,9 @@ fn only_voltage(words: [Str]) -> Volts {
 
 // Reads 3.3V, or 3V3 as schematics write it.
 fn parse_volts(word: Str) -> Volts? {
+  // A voltage never loses or gains a minus sign.
+  claim if result is some(volts) and volts != 0 { (volts < 0) == word.starts_with("-") }
+
   lower = word.lower_ascii()
   (number, some(fraction)) = lower.cut('v') else return none
   if not number.bytes.any(byte => byte.is_digit()) { return none }
@@ -86,4 +93,35 @@ pub fn Label.written(self) -> Text {
     :ground => if @name.equals_no_case_ascii("gnd") { @name } else { "{@name} ground" }
     :unconnected => if @name.equals_no_case_ascii("nc") { @name } else { "{@name} nc" }
   }
+}
+
+// The words say this label, and none of them is left over.
+spec fn spells(words: [Str], label: Label) -> Bool {
+  words.size > 0 and words[0] == label.name and match label.role {
+    :supply(volts) => has_role_and_voltage(words, "supply", volts)
+    :load(volts) => has_role_and_voltage(words, "load", volts)
+    :output(volts) => has_role_and_voltage(words, "out", volts)
+    :input(volts) => has_role_and_voltage(words, "in", volts)
+    :bus(volts) => has_role_and_voltage(words, "io", volts)
+    :ground => (words.size == 1 and words[0].lower_ascii() == "gnd")
+      or (words.size == 2 and words[1].lower_ascii() == "ground")
+    :unconnected => words.size <= 2 and words[words.size - 1].lower_ascii() == "nc"
+  }
+}
+
+spec fn has_role_and_voltage(words: [Str], role: Str, volts: Volts) -> Bool {
+  words.size == 3 and words[1].lower_ascii() == role and parse_volts(words[2]) == volts
+}
+
+// Every voltage is read exactly when it's written out in full, as in -12.000000V.
+pub proof fn a_voltage_reads_back(volts: Volts, word: Str) {
+  require word.bytes == volts.text().bytes + "V".bytes
+  claim parse_volts(word) == volts
+}
+
+// And when the V stands in for its point, as in -12V000000.
+pub proof fn a_schematic_voltage_reads_back(volts: Volts, whole: Str, fraction: Str, word: Str) {
+  require volts.text().bytes == whole.bytes + ".".bytes + fraction.bytes
+  require word.bytes == whole.bytes + "V".bytes + fraction.bytes
+  claim parse_volts(word) == volts
 }
