@@ -39,6 +39,10 @@ pub fn orient(drawing: Drawing) -> Pinout {
   claim if succeeds { result.pins.size == drawing.height() * drawing.width() }
   claim if succeeds { result.pins[0] == label_at(drawing, drawing.markers[0]) }
 
+  claim if succeeds {
+    (result.marked_side == :left) == (result.pins.size <= 4 or runs_counterclockwise(drawing))
+  }
+
   // The two lemmas at the end of this file carry this over to every other way to draw it.
   claim if succeeds and drawing.view == :top and drawing.markers[0] == Spot { row: 0, column: 0 } {
     is_read_in_pairs(drawing, result)
@@ -105,6 +109,22 @@ spec fn is_determined(drawing: Drawing) -> Bool {
     and (drawing.markers[0].column == 0 or drawing.markers[0].column == drawing.width() - 1)
 }
 
+// Whether someone who looks down on the stack, and follows the connector's long edge away from the
+// marked pin, goes counterclockwise around it. A connector and its mirror image differ in this.
+pub spec fn runs_counterclockwise(drawing: Drawing) -> Bool {
+  // The long edge and the short edge as arrows from the marker. On the page, y points up.
+  x = if drawing.markers[0].column == 0 { 1 } else { -1 }
+  y = if drawing.markers[0].row == 0 { -1 } else { 1 }
+  (long, short) = if drawing.width() > drawing.height() {
+    ((x, 0), (0, y))
+  } else {
+    ((0, y), (x, 0))
+  }
+
+  turn = long.0 * short.1 - long.1 * short.0
+  if drawing.view == :top { turn > 0 } else { turn < 0 }
+}
+
 // Each drawn label is on a pin of its own, in order from the top left.
 spec fn is_read_in_pairs(drawing: Drawing, pinout: Pinout) -> Bool {
   if drawing.width() == 2 {
@@ -152,4 +172,16 @@ pub proof fn the_other_side_changes_nothing(a: Drawing, b: Drawing) {
 pub proof fn a_turn_changes_nothing(a: Drawing, b: Drawing) {
   require is_determined(a), is_determined(b), is_turned(a, b)
   claim orient(a) == orient(b)
+}
+
+// A wrong view, or a footprint that's mirrored, shows on any connector of more than four pins.
+pub proof fn a_mirror_image_shows(a: Drawing, b: Drawing) {
+  require is_determined(a), is_determined(b), a.height() * a.width() > 4
+  require b.height() == a.height(), b.width() == a.width()
+
+  spec marker = a.markers[0]
+  spec across = Spot { row: marker.row, column: a.width() - 1 - marker.column }
+  spec has_wrong_view = b.view != a.view and b.markers[0] == marker
+  spec is_mirrored = b.view == a.view and b.markers[0] == across
+  claim if has_wrong_view or is_mirrored { orient(a).marked_side != orient(b).marked_side }
 }

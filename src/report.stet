@@ -10,6 +10,8 @@ pub data Report { text: Text, is_clean: Bool }
 data Finding { pin: Int, problem: Problem, culprits: List<Int> }
 
 pub fn check(all: [Picture]) -> Report {
+  claim succeeds == stack.fit_together(all)
+
   // A clean stack never has two boards that declare different supply voltages for one contact.
   claim if succeeds and result.is_clean {
     every a in all {

@@ -38,6 +38,19 @@ pub fn Misfit.reason(self) -> Text {
 pub fn connector_key(picture: Picture) -> Text { unicode.name_key(picture.connector) }
 
 pub fn assemble(all: [Picture]) -> List<Joint> {
+  // Pictures are refused if two of them don't fit, and for no other reason.
+  claim succeeds == fit_together(all)
+  claim if fails misfit {
+    all.has(misfit.picture) and all.has(misfit.earlier) and is_true(misfit)
+  }
+
+  // A joint has its connector's pictures once each and in order, and no others.
+  claim if succeeds {
+    every joint in result {
+      joint.pictures == pictures_of(all, connector_key(joint.pictures[0]))
+    }
+  }
+
   // No picture is left out of the joint for its connector.
   claim if succeeds {
     every a in all {
@@ -49,16 +62,39 @@ pub fn assemble(all: [Picture]) -> List<Joint> {
     }
   }
 
-  all.group_by(picture => connector_key(picture)).values().map(group => join(group))
+  groups = all.group_by(picture => connector_key(picture)).values()
+  prove every group in groups {
+    group.size > 0 and group == pictures_of(all, connector_key(group[0]))
+  }
+
+  prove every a in all { groups.has(pictures_of(all, connector_key(a))) }
+  prove if fit_together(all) {
+    every group in groups { all_fit(group) }
+  } by {
+    prove every group in groups { all_fit(group) } by { group_fits(all, connector_key(group[0])) }
+  }
+
+  prove if every group in groups { all_fit(group) } { fit_together(all) } by {
+    prove every a in all { fit_on(all, connector_key(a)) } by { group_fits(all, connector_key(a)) }
+  }
+
+  groups.map(group => join(group))
 }
 
 fn join(group: [Picture]) -> Joint {
   require group.size > 0
   claim if succeeds { result.pictures == group }
+  claim succeeds == all_fit(group)
+  claim if fails misfit {
+    group.has(misfit.picture) and group.has(misfit.earlier) and is_true(misfit)
+  }
 
   first = group[0]
   var by_board = Map<Text, Size>()
   for index, picture in group {
+    invariant every key, at in by_board { at < index and unicode.name_key(group[at].board) == key }
+    invariant every at in 0..index { by_board.get(unicode.name_key(group[at].board)) == at }
+
     board = unicode.name_key(picture.board)
     if by_board.get(board) is some(earlier) {
       fail Misfit { picture, earlier: group[earlier], cause: :drawn_twice }
@@ -77,4 +113,63 @@ fn join(group: [Picture]) -> Joint {
   }
 
   Joint { pictures: group }
+}
+
+// Every two pictures of one connector fit.
+pub spec fn fit_together(all: [Picture]) -> Bool {
+  every i, a in all {
+    every j, b in all {
+      if i != j and connector_key(a) == connector_key(b) { fits(a, b) }
+    }
+  }
+}
+
+pub spec fn pictures_of(all: [Picture], key: Str) -> [Picture] {
+  all.filter(picture => connector_key(picture) == key)
+}
+
+spec fn all_fit(group: [Picture]) -> Bool {
+  every i, a in group {
+    every j, b in group { i == j or fits(a, b) }
+  }
+}
+
+spec fn fits(a: Picture, b: Picture) -> Bool {
+  unicode.name_key(a.board) != unicode.name_key(b.board)
+    and a.pinout.pins.size == b.pinout.pins.size
+    and a.pinout.marked_side == b.pinout.marked_side
+}
+
+// The cause that the user is given really holds of the two pictures.
+spec fn is_true(misfit: Misfit) -> Bool {
+  (a, b) = (misfit.picture, misfit.earlier)
+  match misfit.cause {
+    :drawn_twice => unicode.name_key(a.board) == unicode.name_key(b.board)
+    :other_size => a.pinout.pins.size != b.pinout.pins.size
+    :mirrored => a.pinout.marked_side != b.pinout.marked_side
+  }
+}
+
+// Every two pictures of this one connector fit.
+spec fn fit_on(all: [Picture], key: Str) -> Bool {
+  every i, a in all {
+    every j, b in all {
+      if i != j and connector_key(a) == key and connector_key(b) == key { fits(a, b) }
+    }
+  }
+}
+
+proof fn group_fits(all: [Picture], key: Str) {
+  claim all_fit(pictures_of(all, key)) == fit_on(all, key)
+
+  if all.last() is some(last) {
+    rest = all[..all.size - 1]
+    group_fits(rest, key)
+    group = pictures_of(rest, key)
+    if connector_key(last) == key {
+      prove pictures_of(all, key) == group + [last]
+    } else {
+      prove pictures_of(all, key) == group
+    }
+  }
 }

@@ -36,3 +36,33 @@ test "a wrong view is caught" {
   expect meetings(heading("P", "H1") + from_top + heading("Q", "H1") + wrong)
     .starts_with("Q's H1 is the mirror image of P's H1 (f:1), so")
 }
+
+test "a misfit is caught wherever it comes among the pictures" {
+  (drawing, cause) = each(
+    (heading("R", "H1") + from_top.replace("* o", "o *"), Cause.mirrored),
+    (heading("R", "H1") + from_top + "NC o o NC\n", Cause.other_size),
+    (heading("q", "h1") + from_top, Cause.drawn_twice),
+  )
+  var texts = [("P", "H1"), ("R", "H2"), ("Q", "H1")].map(
+    ((board, connector)) => heading(board, connector) + from_top
+  )
+  texts.insert(each(0..=3), drawing)
+  _ = assemble(pictures.read_all("f", texts.join(""))) catch Misfit(misfit) {
+    expect misfit.cause == cause
+    return
+  }
+
+  panic("the pictures were accepted")
+}
+
+test "names match however their case, spaces and accents are typed" {
+  text = heading("P", "Câble 1") + from_top + heading("Q", " CA\u{302}BLE \t 1 ") + from_below
+  expect meetings(text) == "Câble 1: aA bB cC dD eE fF"
+  expect meetings(heading("É", "H1") + from_top + heading("e\u{301}", "H1") + from_below)
+    == "this is a second picture of É's H1 (f:1)"
+}
+
+test "different connectors needn't fit each other" {
+  text = heading("P", "H1") + from_top + heading("P", "H11") + from_top.replace("* o", "o *")
+  expect meetings(text + "g nc o o h nc") == "H1: a b c d e f H11: b a d c f e h g"
+}
