@@ -11,6 +11,7 @@ pub table Problem   | text: Str {
 // doesn't have that problem.
 pub fn culprits(problem: Problem, contact: [Label]) -> List<Int> {
   claim result.is_empty() == not has(contact, problem)
+  claim result == involved(contact, problem)
 
   match problem {
     :voltage_mismatch if voltages_differ(contact) =>
@@ -44,6 +45,7 @@ fn outputs_compete(contact: [Label]) -> Bool {
 
 fn unsupplied(contact: [Label]) -> List<Int> {
   claim result.is_empty() == not has(contact, :unsupplied_input)
+  claim result == involved(contact, :unsupplied_input)
 
   has_power = contact.any(pin => pin.role is :supply(_))
   has_signal = contact.any(pin => can_drive(pin.role))
@@ -58,6 +60,8 @@ fn positions(contact: [Label], matches: fn(Role) -> Bool) -> List<Int> {
   claim every at, pin in contact {
     if matches(pin.role) { result.has(at) }
   }
+
+  claim result == range_list(0, contact.size).filter(at => matches(contact[at].role))
 
   var found = List<Int>()
   for at, pin in contact {
@@ -79,6 +83,23 @@ pub spec fn has(contact: [Label], problem: Problem) -> Bool {
     :unsupplied_input => any a in contact {
       a.role is :load(_) | :input(_) and every b in contact { not feeds(b.role, a.role) }
     }
+  }
+}
+
+// The positions of the pins that take part in a problem, in order.
+pub spec fn involved(contact: [Label], problem: Problem) -> [Int] {
+  range_list(0, contact.size).filter(at => is_involved(contact, problem, at))
+}
+
+spec fn is_involved(contact: [Label], problem: Problem, at: Int) -> Bool {
+  a = contact.get(at) else return false
+  match problem {
+    :voltage_mismatch => any b in contact { disagree(a.role, b.role) }
+    :competing_outputs => any j, b in contact {
+      j != at and (fights(a.role, b.role) or fights(b.role, a.role))
+    }
+    :unsupplied_input => a.role is :load(_) | :input(_)
+      and every b in contact { not feeds(b.role, a.role) }
   }
 }
 
