@@ -132,3 +132,15 @@ pub proof fn a_clean_supply_does_no_harm(contact: [Label], supply: Int, other: I
   spec role = contact[other].role
   claim role == :load(volts) or role == :input(volts) or role == :unconnected
 }
+
+// Nor may either of two pins that declare different supply voltages go unnamed.
+pub proof fn both_sides_are_involved(contact: [Label], a: Int, b: Int) {
+  require 0 <= a < contact.size, 0 <= b < contact.size
+  require contact[a].role is :supply(x) | :load(x)
+    and contact[b].role is :supply(y) | :load(y)
+    and x != y
+  claim has(contact, :voltage_mismatch)
+  claim involved(contact, :voltage_mismatch).has(a) and involved(contact, :voltage_mismatch).has(b)
+
+  prove range_list(0, contact.size)[a] == a and range_list(0, contact.size)[b] == b
+}

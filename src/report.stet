@@ -1,4 +1,6 @@
 // Checks a stack, and writes its pin tables and its problems.
+part proofs/report
+
 import unicode
 import ./labels { Label }
 import ./pictures { Picture }
@@ -23,6 +25,13 @@ pub fn check(all: [Picture]) -> Report {
     }
   }
 
+  // Each problem has its own line in the text, whatever else is wrong with the stack.
+  claim if succeeds {
+    every a in all {
+      shows_problems(result.text, stack.pictures_of(all, stack.connector_key(a)))
+    }
+  }
+
   of(stack.assemble(all))
 }
 
@@ -34,20 +43,58 @@ spec fn supplies_agree(a: [Label], b: [Label]) -> Bool {
 
 fn of(joints: [Joint]) -> Report {
   claim result.is_clean == every joint in joints { is_sound(joint) }
+  claim every joint in joints { shows_problems(result.text, joint.pictures) }
 
   var text = "", count = 0
-  for joint in joints {
+  for at, joint in joints {
+    invariant every done in joints[..at] { shows_problems(text, done.pictures) }
+
     found = findings(joint)
     lines = problem_lines(joint, found)
-    text.add("Connector {joint.name()}\n{pin_table(joint, found)}\n")
-    if not lines.is_empty() { text.add("{lines.join("\n")}\n\n") }
+    spec before = text
+    add_section(edit text, joint.name(), pin_table(joint, found), lines)
+    prove every done in joints[..at] { shows_problems(text, done.pictures) } by {
+      problems_stay_shown(before, text, done.pictures)
+    }
+
+    prove every finding in found {
+      has_line(text, line_for(joint.pictures, finding.pin, finding.problem, finding.culprits))
+    }
+
+    prove every pin in 0..joint.pin_count() { joint.contact(pin) == meeting(joint.pictures, pin) }
+    prove shows_problems(text, joint.pictures)
     count += lines.size
   }
 
+  spec tables = text
   text.add(
     "{if count == 0 { "No problems" } else { count.with_noun("problem", "problems") }} found.\n"
   )
+  prove every joint in joints { shows_problems(text, joint.pictures) } by {
+    problems_stay_shown(tables, text, joint.pictures)
+  }
+
   Report { text, is_clean: count == 0 }
+}
+
+fn add_section(edit text: Text, name: Str, pins: Str, lines: [Text]) {
+  claim text.starts_with(old text)
+  claim every line in lines { has_line(text, line) }
+
+  text.add("Connector {name}\n{pins}\n")
+  for at, line in lines {
+    invariant text.starts_with(old text) and text.ends_with("\n")
+    invariant every done in lines[..at] { has_line(text, done) }
+
+    spec before = text
+    text.add("{line}\n")
+    prove appears_at(text, "\n".bytes + line.bytes + "\n".bytes, before.size - 1)
+    prove every done in lines[..at] { has_line(text, done) } by { a_line_stays(before, text, done) }
+  }
+
+  spec listed = text
+  if not lines.is_empty() { text.add("\n") }
+  prove every line in lines { has_line(text, line) } by { a_line_stays(listed, text, line) }
 }
 
 spec fn is_sound(joint: Joint) -> Bool {
@@ -60,6 +107,7 @@ fn findings(joint: Joint) -> List<Finding> {
   claim every finding in result {
     0 <= finding.pin < joint.pin_count()
       and problems.has(joint.contact(finding.pin), finding.problem)
+      and finding.culprits == problems.involved(joint.contact(finding.pin), finding.problem)
   }
 
   claim every pin in 0..joint.pin_count() {
@@ -97,6 +145,12 @@ fn pin_table(joint: Joint, found: [Finding]) -> Text {
 fn problem_lines(joint: Joint, found: [Finding]) -> List<Text> {
   claim result.size == found.size + if joint.pictures.size == 1 { 1 } else { 0 }
 
+  // The lines about pins are those of the findings, so none is about a problem that isn't there.
+  claim every at, finding in found {
+    result[result.size - found.size + at]
+      == line_for(joint.pictures, finding.pin, finding.problem, finding.culprits)
+  }
+
   var lines = found.map(finding => finding_line(joint, finding))
 
   // If the name is misspelled, these pins were compared with nothing, so it mustn't pass.
@@ -108,10 +162,89 @@ fn problem_lines(joint: Joint, found: [Finding]) -> List<Text> {
 }
 
 fn finding_line(joint: Joint, finding: Finding) -> Text {
+  claim result == line_for(joint.pictures, finding.pin, finding.problem, finding.culprits)
+
   pins = finding.culprits.map(at => {
     picture = joint.pictures[at]
     "{picture.board} ({picture.pinout.pins[finding.pin].written()})"
   })
 
   "{joint.name()} pin {finding.pin + 1}: {finding.problem.text}: {pins.join(", ")}"
+}
+
+// The text has a line for each problem on the connector that these pictures show.
+spec fn shows_problems(text: [u8], group: [Picture]) -> Bool {
+  group.size > 0 and every pin in 0..group[0].pinout.pins.size {
+    every problem: Problem {
+      if problems.has(meeting(group, pin), problem) {
+        has_line(
+          text,
+          line_for(group, pin, problem, problems.involved(meeting(group, pin), problem)),
+        )
+      }
+    }
+  }
+}
+
+spec fn has_line(text: [u8], line: [u8]) -> Bool { text.contains("\n".bytes + line + "\n".bytes) }
+
+// The labels that meet on one contact.
+spec fn meeting(group: [Picture], pin: Int) -> [Label] {
+  group.map(picture => label_on(picture, pin))
+}
+
+spec fn label_on(picture: Picture, pin: Int) -> Label {
+  picture.pinout.pins.get(pin) else Label { name: "", role: :unconnected }
+}
+
+// Such as `H1 pin 4: mismatched voltages: Power (5V supply 5V), Radio (VCC load 3.3V)`.
+spec fn line_for(group: [Picture], pin: Int, problem: Problem, culprits: [Int]) -> [u8] {
+  first = group.first() else return []
+  first.connector.bytes
+    + " pin ".bytes
+    + signed_decimal(pin + 1)
+    + ": ".bytes
+    + problem.text.bytes
+    + ": ".bytes
+    + mentions(group, pin, culprits).join(", ")
+}
+
+spec fn mentions(group: [Picture], pin: Int, culprits: [Int]) -> [[u8]] {
+  culprits.map(at => if group.get(at) is some(picture) { mention(picture, pin) } else { [] })
+}
+
+spec fn mention(picture: Picture, pin: Int) -> [u8] {
+  picture.board.bytes + " (".bytes + label_on(picture, pin).written().bytes + ")".bytes
+}
+
+// Whatever the rules are, two supply voltages on one contact are printed as a mismatch, on a line
+// that has the pin's number, both boards and both labels.
+pub proof fn a_supply_mismatch_is_printed(all: [Picture], a: Picture, b: Picture, pin: Int) {
+  require all.has(a), all.has(b), stack.connector_key(a) == stack.connector_key(b)
+  require stack.fit_together(all), 0 <= pin < a.pinout.pins.size, pin < b.pinout.pins.size
+  require a.pinout.pins[pin].role is :supply(x) | :load(x)
+    and b.pinout.pins[pin].role is :supply(y) | :load(y)
+    and x != y
+
+  spec group = stack.pictures_of(all, stack.connector_key(a))
+  spec culprits = problems.involved(meeting(group, pin), :voltage_mismatch)
+  spec line = line_for(group, pin, :voltage_mismatch, culprits)
+  claim if check(all) returns report { has_line(report.text, line) }
+  claim line.starts_with(
+    group[0].connector.bytes
+      + " pin ".bytes
+      + signed_decimal(pin + 1)
+      + ": mismatched voltages: ".bytes
+  )
+  claim line.contains(mention(a, pin)) and line.contains(mention(b, pin))
+
+  prove group.has(a) and group.has(b)
+  if group.find(a) is some(i) and group.find(b) is some(j) {
+    prove meeting(group, pin)[i] == a.pinout.pins[pin]
+      and meeting(group, pin)[j] == b.pinout.pins[pin]
+    prove group[0].pinout.pins.size == a.pinout.pins.size
+    problems.both_sides_are_involved(meeting(group, pin), i, j)
+    a_culprit_is_named(group, pin, culprits, i)
+    a_culprit_is_named(group, pin, culprits, j)
+  }
 }
