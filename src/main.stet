@@ -39,6 +39,20 @@ fn read_pictures(file: cli.File?) -> List<Picture> {
 }
 
 fn check(files: [cli.File]) -> report.Report {
+  // A stack is only judged once every file has been read, and with all of their pictures.
+  claim before report.check(judged) {
+    read_pictures never failed
+      and (files.size > 0 or read_pictures called)
+      and (every file in files {
+        any read_pictures(named) returned _ { named == file }
+      })
+      and every read_pictures(_) returned found {
+        every picture in found { judged.has(picture) }
+      }
+  }
+
+  claim if succeeds { last report.check returned verdict and verdict == result }
+
   var all = List<Picture>()
   if files.is_empty() { all = read_pictures(none) }
   for file in files { all.append(read_pictures(file)) }
@@ -52,12 +66,25 @@ fn report_error(exit_code: u8, message: Str) -> u8 {
   io.report(exit_code, "pinstack: {system.unquoted_line(message)}")
 }
 
-fn main() -> u8 {
-  options = cli.read<Options>("pinstack") catch e { return cli.report(e) }
-  checked = check(options.files) catch refused { return report_error(2, refused.message) }
+fn check_and_print(files: [cli.File]) -> u8 {
+  // 0 and 1 mean that the whole report was printed, and say whether the stack is clean.
+  claim if result <= 1 {
+    any check(_) returned checked {
+      io.printed() == checked.text.bytes and (result == 0) == checked.is_clean
+    }
+  }
+
+  claim if check failed _ { result == 2 and io.with_stdout never called }
+
+  checked = check(files) catch refused { return report_error(2, refused.message) }
   io.with_stdout(print => print(checked.text)) catch e {
     return report_error(3, "the output is incomplete: {e}")
   }
 
   if checked.is_clean { 0 } else { 1 }
+}
+
+fn main() -> u8 {
+  options = cli.read<Options>("pinstack") catch e { return cli.report(e) }
+  check_and_print(options.files)
 }

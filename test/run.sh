@@ -27,6 +27,14 @@ sed 's/load 5V/supply 3V3/' b > c
 expect_exit 1 "$PROGRAM" a c
 expect_text out 'H1 pin 1: mismatched voltages: A (V supply 5V), B (V supply 3.3V)'
 
+if [ -w /dev/full ]; then
+  expect_exit 3 sh -c '"$PROGRAM" a b > /dev/full'
+  expect_text err 'the output is incomplete'
+fi
+
+expect_exit 2 "$PROGRAM" --unknown a b
+expect_text err unknown
+
 expect_exit 2 "$PROGRAM" missing
 expect_text err 'no such file or folder'
 
