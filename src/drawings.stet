@@ -11,16 +11,38 @@ fn has_only_pins(line: Line) -> Bool { line.words.all(word => is_pin(word)) }
 pub fn read(lines: [Line], view: View?) -> Drawing {
   require lines.size > 0
 
+  // Every word is a pin, or is part of the label of the one pin that it's drawn by.
+  claim if succeeds {
+    is_upright_reading(lines, result.rows) or is_sideways_reading(lines, result.rows)
+  }
+
+  claim if succeeds {
+    result.view == view and are_markers(result.markers, lines_with_pins(lines))
+  }
+
   pin_lines = lines.filter(line => has_pins(line))
+  prove every line in lines { has_pins(line) == (pins_on(line).size > 0) }
+  prove pin_lines == lines_with_pins(lines)
   is_sideways = pin_lines.size <= 2 and pin_lines.any(line => has_only_pins(line))
   rows = if is_sideways { sideways_rows(lines) } else { lines.map(line => upright_row(line)) }
   Drawing { rows, markers: markers(pin_lines), view }
 }
 
 fn markers(pin_lines: [Line]) -> List<Spot> {
+  claim are_markers(result, pin_lines)
+
   var found = List<Spot>()
   for row, line in pin_lines {
-    for column, pin in line.words.filter(word => is_pin(word)) {
+    invariant every spot in found { is_starred(pin_lines, spot.row, spot.column) }
+    invariant every done in 0..row { has_stars(found, done, pins_on(pin_lines[done])) }
+
+    pins = line.words.filter(word => is_pin(word))
+    prove pins == pins_on(line)
+    for column, pin in pins {
+      invariant every spot in found { is_starred(pin_lines, spot.row, spot.column) }
+      invariant every done in 0..row { has_stars(found, done, pins_on(pin_lines[done])) }
+      invariant has_stars(found, row, pins[..column])
+
       if is_marker(pin) { found.push(Spot { row, column }) }
     }
   }
@@ -30,6 +52,8 @@ fn markers(pin_lines: [Line]) -> List<Spot> {
 
 // Reads a label, two pins and a label.
 fn upright_row(line: Line) -> List<Label> {
+  claim if succeeds { is_upright_row(line.words, result) }
+
   words = line.words
   first = words.find_where(word => is_pin(word)) else words.size
   if words.count(word => is_pin(word)) != 2 or not is_pin(words[first + 1]) {
@@ -44,6 +68,8 @@ fn upright_row(line: Line) -> List<Label> {
 
 // Reads lines of labels, two lines of pins, and more lines of labels.
 fn sideways_rows(lines: [Line]) -> List<List<Label>> {
+  claim if succeeds { is_sideways_reading(lines, result) }
+
   if lines.first_where(line => line.text.has('\t')) is some(line) {
     fail line.refusal("a tab has no fixed width, so a sideways picture has to use spaces")
   }
@@ -64,20 +90,45 @@ fn sideways_rows(lines: [Line]) -> List<List<Label>> {
 
 // A pin's label is the words that cover its column, read downward.
 fn sideways_row(pin_line: Line, label_lines: [Line]) -> List<Label> {
+  claim if succeeds { is_sideways_row(pin_line.words, label_lines, result) }
+
   pins = pin_line.words
   var columns = List.filled(pins.size, List<Word>())
-  for line in label_lines {
-    for word in line.words { columns[pin_covered(pins, word, line)].push(word) }
+  for done, line in label_lines {
+    invariant columns.size == pins.size
+    invariant every earlier in label_lines[..done] { all_cover_one(earlier.words, pins) }
+    invariant every at, pin in pins { columns[at] == words_over(pin, label_lines[..done]) }
+
+    for placed, word in line.words {
+      invariant columns.size == pins.size and all_cover_one(line.words[..placed], pins)
+      invariant every at, pin in pins {
+        columns[at]
+          == words_over(pin, label_lines[..done])
+            + line.words[..placed].filter(it => covers(it, pin))
+      }
+
+      columns[pin_covered(pins, word, line)].push(word)
+    }
   }
 
-  List.filled_by(
+  prove every at, pin in pins { columns[at] == words_over(pin, label_lines) }
+  row = List.filled_by(
     pins.size,
     at => label(columns[at], :downward, pin_line, "the pin in column {pins[at].start + 1}"),
   )
+
+  prove every at in 0..pins.size { says(columns[at], :downward, row[at]) }
+  row
 }
 
 // A word that's between two pins, or across both, isn't given to the nearer one.
 fn pin_covered(pins: [Word], word: Word, line: Line) -> Int {
+  proved require every at in 1..pins.size { pins[at - 1].start <= pins[at].start }
+  claim if succeeds { covers_only(word, pins, result) }
+  claim every at in 0..pins.size {
+    if covers_only(word, pins, at) { succeeds }
+  }
+
   first = pins.partition_point(pin => pin.start < word.start)
   count = pins.partition_point(pin => pin.start < word.end) - first
   if count != 1 {
@@ -91,6 +142,8 @@ type Direction = across | downward
 
 // A missing label isn't taken to mean NC, since it could be a supply that was left out.
 fn label(words: [Word], direction: Direction, pin_line: Line, pin: Str) -> Label {
+  claim if succeeds { says(words, direction, result) }
+
   if words.is_empty() {
     fail pin_line.refusal("{pin} has no label: write NC if it's unused")
   }
@@ -110,4 +163,82 @@ fn may_have_lost_its_sign(voltage: Word, direction: Direction) -> Bool {
 
 fn unreadable(texts: [Str], problem: BadLabel, pin_line: Line, pin: Str) -> Refusal {
   pin_line.refusal("can't read `{texts.join(" ")}`, the label of {pin}: {problem.advice}")
+}
+
+// What README.md says that a picture means. It shares nothing with the code above.
+spec fn is_upright_reading(lines: [Line], rows: [List<Label>]) -> Bool {
+  rows.size == lines.size and every at, line in lines { is_upright_row(line.words, rows[at]) }
+}
+
+spec fn is_upright_row(words: [Word], row: [Label]) -> Bool {
+  row.size == 2 and any at in 0..words.size - 1 {
+    (every i, word in words { is_drawn_pin(word) == (i == at or i == at + 1) })
+      and says(words[..at], :across, row[0])
+      and says(words[at + 2..], :across, row[1])
+  }
+}
+
+spec fn is_sideways_reading(lines: [Line], rows: [List<Label>]) -> Bool {
+  rows.size == 2 and any at in 0..lines.size - 1 {
+    are_facing_pins(lines[at].words, lines[at + 1].words)
+      and is_sideways_row(lines[at].words, lines[..at], rows[0])
+      and is_sideways_row(lines[at + 1].words, lines[at + 2..], rows[1])
+  }
+}
+
+spec fn are_facing_pins(upper: [Word], lower: [Word]) -> Bool {
+  upper.size == lower.size and every at, pin in upper {
+    is_drawn_pin(pin) and is_drawn_pin(lower[at]) and pin.start == lower[at].start
+  }
+}
+
+spec fn is_sideways_row(pins: [Word], lines: [Line], row: [Label]) -> Bool {
+  row.size == pins.size
+    and (every line in lines { all_cover_one(line.words, pins) })
+    and every at, pin in pins { says(words_over(pin, lines), :downward, row[at]) }
+}
+
+spec fn all_cover_one(words: [Word], pins: [Word]) -> Bool {
+  every word in words {
+    any at in 0..pins.size { covers_only(word, pins, at) }
+  }
+}
+
+spec fn words_over(pin: Word, lines: [Line]) -> [Word] {
+  lines.flat_map(line => line.words.filter(word => covers(word, pin)))
+}
+
+spec fn covers_only(word: Word, pins: [Word], at: Int) -> Bool {
+  0 <= at < pins.size and every i, pin in pins { covers(word, pin) == (i == at) }
+}
+
+spec fn covers(word: Word, pin: Word) -> Bool { word.start <= pin.start < word.end }
+
+spec fn lines_with_pins(lines: [Line]) -> [Line] { lines.filter(line => pins_on(line).size > 0) }
+spec fn pins_on(line: Line) -> [Word] { line.words.filter(word => is_drawn_pin(word)) }
+
+spec fn are_markers(spots: [Spot], pin_lines: [Line]) -> Bool {
+  (every spot in spots { is_starred(pin_lines, spot.row, spot.column) })
+    and every row, line in pin_lines { has_stars(spots, row, pins_on(line)) }
+}
+
+spec fn has_stars(spots: [Spot], row: Int, pins: [Word]) -> Bool {
+  every column, pin in pins {
+    if pin.text == "*" {
+      any spot in spots { spot.row == row and spot.column == column }
+    }
+  }
+}
+
+spec fn is_starred(pin_lines: [Line], row: Int, column: Int) -> Bool {
+  pin_lines.get(row) is some(line) and pins_on(line).get(column) is some(pin) and pin.text == "*"
+}
+
+spec fn is_drawn_pin(word: Word) -> Bool { word.text == "o" or word.text == "*" }
+
+spec fn says(words: [Word], direction: Direction, label: Label) -> Bool {
+  labels.spells(words.map(word => word.text), label)
+    and if words.size == 3 {
+      not words[2].is_after_stroke and (direction == :across or not words[2].is_under_stroke)
+    }
 }

@@ -96,7 +96,7 @@ pub fn Label.written(self) -> Text {
 }
 
 // The words say this label, and none of them is left over.
-spec fn spells(words: [Str], label: Label) -> Bool {
+pub spec fn spells(words: [Str], label: Label) -> Bool {
   words.size > 0 and words[0] == label.name and match label.role {
     :supply(volts) => has_role_and_voltage(words, "supply", volts)
     :load(volts) => has_role_and_voltage(words, "load", volts)

@@ -11,7 +11,8 @@ pub data Word { text: Str, start: Int, end: Int, is_after_stroke: Bool, is_under
 // The columns of a piece of an outline or a leader line, other than an upright bar.
 data Stroke { start: Int, end: Int }
 
-pub data Line { number: Int, text: Str, words: List<Word> } where words.size > 0
+pub data Line { number: Int, text: Str, words: List<Word> }
+  where words.size > 0 and every at in 1..words.size { words[at - 1].start <= words[at].start }
 
 pub fn Line.refusal(self, reason: Str) -> Refusal { Refusal { line: @number, reason } }
 
