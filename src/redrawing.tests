@@ -2,6 +2,7 @@
 // that the report shows those contacts.
 import tasks
 import ./pictures
+import ./plain_reader
 import ./report
 import ./sketches { Header, Sketch, draw, draw_all, label_of }
 import ./source
@@ -63,7 +64,7 @@ test "the table has each contact's labels, and flags just the pins that have a p
   )
 }
 
-test "damaged input is checked or refused, and never panics or hangs" (
+test "damaged input is read as drawn or refused, and never panics or hangs" (
   header: Header,
   first: Sketch,
   second: Sketch,
@@ -77,9 +78,11 @@ test "damaged input is checked or refused, and never panics or hangs" (
 
   var text = ""
   for char in chars { text.push_char(char) }
-  _ = tasks.isolated(limits: tasks.Limits { cpu: :total(1s), memory: 1 << 28 }, () => {
-    all = pictures.read_all("f", text) catch source.Refusal(_) { return false }
-    checked = report.check(all) catch stack.Misfit(_) { return false }
-    checked.is_clean
+  found = tasks.isolated(limits: tasks.Limits { cpu: :total(1s), memory: 1 << 28 }, () => {
+    all = pictures.read_all("f", text) catch source.Refusal(_) { return none }
+    _ = report.check(all) catch stack.Misfit(_) {}
+    some(all)
   })
+
+  expect found == plain_reader.read("f", text)
 }

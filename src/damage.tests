@@ -1,0 +1,83 @@
+// Damages pictures as a slip of the hand would, and checks that each is refused or read as drawn.
+import random { Rng }
+import ./pictures { Picture }
+import ./plain_reader
+import ./sketches { Header, Sketch, draw_all }
+
+const slips = [
+  " ",
+  "  ",
+  "\t",
+  "\n",
+  "\r",
+  "o",
+  " o ",
+  "*",
+  "-",
+  "--",
+  " +- ",
+  "─",
+  "|",
+  "#",
+  "# ",
+  ":",
+  "7",
+  "電",
+  "\u{301}",
+  " NC ",
+]
+
+fn damaged(text: Str, edit rng: Rng) -> Text {
+  var lines = text.lines().map(line => line.char_list().map(char => "{char}"))
+  (row, other) = (rng.below(lines.size), rng.below(lines.size))
+  at = rng.below(lines[row].size + 1)
+  slip: Text = slips[rng.below(slips.size)]
+  match rng.below(7) {
+    0 => lines[row].insert(at, slip)
+    1 => if at < lines[row].size { lines[row][at] = slip }
+    2 => if at < lines[row].size { _ = lines[row].remove(at) }
+    3 => lines.insert(row, List<Text>.filled(at, " ") + [slip])
+    4 => _ = lines.remove(row)
+    5 => lines.insert(other, copy lines[row])
+    else => lines.swap(row, other)
+  }
+
+  lines.map(line => line.join("")).join("\n")
+}
+
+fn read_or_none(text: Str) -> List<Picture>? {
+  pictures.read_all("f", text) catch _ { return none }
+}
+
+test "a damaged picture is refused, or has every word on the pin where it's drawn" (
+  header: Header,
+  first: Sketch,
+  second: Sketch,
+  seed: u32,
+) {
+  var rng = random.new(seed), text = draw_all([first, second], header)
+  expect plain_reader.read("f", text) is not none
+
+  // Damage that leaves the text readable is kept, so the pictures drift ever further from tidy.
+  for _ in 0..20 {
+    next = damaged(text, edit rng)
+    found = read_or_none(next)
+    expect (next, found) == (next, plain_reader.read("f", next))
+    if found is not none { text = next }
+  }
+}
+
+const satellite: [u8] = embed "../examples/satellite.txt"
+
+test "so is the example, whichever character is removed or has a space or a dash put before it" {
+  text = satellite.utf8() else panic("the example is text")
+  for at in 0..text.size {
+    for next in [
+      text[..at] + text[at + 1..],
+      "{text[..at]} {text[at..]}",
+      "{text[..at]}─{text[at..]}",
+    ] {
+      expect (next, read_or_none(next)) == (next, plain_reader.read("f", next))
+    }
+  }
+}
