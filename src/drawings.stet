@@ -16,6 +16,8 @@ pub fn read(lines: [Line], view: View?) -> Drawing {
     is_upright_reading(lines, result.rows) or is_sideways_reading(lines, result.rows)
   }
 
+  // Each row is one line of pins, and the markers are the pins that are drawn as *.
+  claim if succeeds { result.rows.size == lines_with_pins(lines).size }
   claim if succeeds {
     result.view == view and are_markers(result.markers, lines_with_pins(lines))
   }
@@ -165,7 +167,7 @@ fn unreadable(texts: [Str], problem: BadLabel, pin_line: Line, pin: Str) -> Refu
   pin_line.refusal("can't read `{texts.join(" ")}`, the label of {pin}: {problem.advice}")
 }
 
-// What README.md says that a picture means. It shares nothing with the code above.
+// What README.md says that a picture means. These call none of the code above.
 spec fn is_upright_reading(lines: [Line], rows: [List<Label>]) -> Bool {
   rows.size == lines.size and every at, line in lines { is_upright_row(line.words, rows[at]) }
 }
