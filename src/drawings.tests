@@ -148,6 +148,11 @@ test "so is one before or just above a voltage that's read downward" {
     .ends_with("can't read `VEE load 12V`, the label of the pin in column 4: {unclear_sign}")
 }
 
+test "a line above a voltage is a table's rule only if it's wider" {
+  expect refusal("VEE\nload\n---\n12V\n*\no\nGND").ends_with(unclear_sign)
+  expect refusal("VEE\nload\n----\n12V\n*\no\nGND") == "accepted"
+}
+
 test "lines that can't be a sign are still skipped" {
   upright = """
     -- VEE -- load | -12V ─ * o ─ GND
