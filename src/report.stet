@@ -32,7 +32,16 @@ pub fn check(all: [Picture]) -> Report {
     }
   }
 
-  of(stack.assemble(all))
+  joints = stack.assemble(all)
+
+  // Without this step, whether the claim about clean stacks is proved depends on the search's luck.
+  prove every joint in joints {
+    if is_sound(joint) { all_supplies_agree(joint.pictures) }
+  } by {
+    a_sound_joint_agrees(joint)
+  }
+
+  of(joints)
 }
 
 spec fn supplies_agree(a: [Label], b: [Label]) -> Bool {

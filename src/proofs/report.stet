@@ -1,4 +1,4 @@
-// Lemmas about finding a line in the report's text.
+// Lemmas that help to prove the report's claims.
 part of report
 
 proof fn a_line_stays(text: [u8], longer: [u8], line: [u8]) {
@@ -26,5 +26,22 @@ proof fn a_part_is_in_the_join(parts: [[u8]], part: [u8]) {
     prove appears_at(parts.join(", "), part, parts.join(", ").size - part.size)
   } else {
     a_part_is_in_the_join(parts[..parts.size - 1], part)
+  }
+}
+
+spec fn all_supplies_agree(group: [Picture]) -> Bool {
+  every a in group {
+    every b in group { supplies_agree(a.pinout.pins, b.pinout.pins) }
+  }
+}
+
+proof fn a_sound_joint_agrees(joint: Joint) {
+  require is_sound(joint)
+  claim all_supplies_agree(joint.pictures)
+
+  // Each picture's pin is on the contact, where any two voltages are compared.
+  prove every pin in 0..joint.pin_count() {
+    not problems.has(joint.contact(pin), :voltage_mismatch)
+      and every at, picture in joint.pictures { joint.contact(pin)[at] == picture.pinout.pins[pin] }
   }
 }
