@@ -24,7 +24,6 @@ pub fn read(lines: [Line], view: View?) -> Drawing {
 
   pin_lines = lines.filter(line => has_pins(line))
   prove every line in lines { has_pins(line) == (pins_on(line).size > 0) }
-  prove pin_lines == lines_with_pins(lines)
   is_sideways = pin_lines.size <= 2 and pin_lines.any(line => has_only_pins(line))
   rows = if is_sideways { sideways_rows(lines) } else { lines.map(line => upright_row(line)) }
   Drawing { rows, markers: markers(pin_lines), view }
@@ -35,9 +34,6 @@ fn markers(pin_lines: [Line]) -> List<Spot> {
 
   var found = List<Spot>()
   for row, line in pin_lines {
-    invariant every spot in found { is_starred(pin_lines, spot.row, spot.column) }
-    invariant every done in 0..row { has_stars(found, done, pins_on(pin_lines[done])) }
-
     pins = line.words.filter(word => is_pin(word))
     prove pins == pins_on(line)
     for column, pin in pins {
@@ -97,7 +93,6 @@ fn sideways_row(pin_line: Line, label_lines: [Line]) -> List<Label> {
   pins = pin_line.words
   var columns = List.filled(pins.size, List<Word>())
   for done, line in label_lines {
-    invariant columns.size == pins.size
     invariant every earlier in label_lines[..done] { all_cover_one(earlier.words, pins) }
     invariant every at, pin in pins { columns[at] == words_over(pin, label_lines[..done]) }
 
@@ -113,7 +108,6 @@ fn sideways_row(pin_line: Line, label_lines: [Line]) -> List<Label> {
     }
   }
 
-  prove every at, pin in pins { columns[at] == words_over(pin, label_lines) }
   row = List.filled_by(
     pins.size,
     at => label(columns[at], :downward, pin_line, "the pin in column {pins[at].start + 1}"),

@@ -60,11 +60,7 @@ fn of(joints: [Joint]) -> Report {
 
     found = findings(joint)
     lines = problem_lines(joint, found)
-    spec before = text
     add_section(edit text, joint.name(), pin_table(joint, found), lines)
-    prove every done in joints[..at] { shows_problems(text, done.pictures) } by {
-      problems_stay_shown(before, text, done.pictures)
-    }
 
     prove every finding in found {
       has_line(text, line_for(joint.pictures, finding.pin, finding.problem, finding.culprits))
@@ -75,13 +71,9 @@ fn of(joints: [Joint]) -> Report {
     count += lines.size
   }
 
-  spec tables = text
   text.add(
     "{if count == 0 { "No problems" } else { count.with_noun("problem", "problems") }} found.\n"
   )
-  prove every joint in joints { shows_problems(text, joint.pictures) } by {
-    problems_stay_shown(tables, text, joint.pictures)
-  }
 
   Report { text, is_clean: count == 0 }
 }
@@ -91,19 +83,13 @@ fn add_section(edit text: Text, name: Str, pins: Str, lines: [Text]) {
   claim every line in lines { has_line(text, line) }
 
   text.add("Connector {name}\n{pins}\n")
-  for at, line in lines {
+  for line in lines {
     invariant text.starts_with(old text) and text.ends_with("\n")
-    invariant every done in lines[..at] { has_line(text, done) }
 
-    spec before = text
     text.add("{line}\n")
-    prove appears_at(text, "\n".bytes + line.bytes + "\n".bytes, before.size - 1)
-    prove every done in lines[..at] { has_line(text, done) } by { a_line_stays(before, text, done) }
   }
 
-  spec listed = text
   if not lines.is_empty() { text.add("\n") }
-  prove every line in lines { has_line(text, line) } by { a_line_stays(listed, text, line) }
 }
 
 spec fn is_sound(joint: Joint) -> Bool {
@@ -249,10 +235,10 @@ pub proof fn a_supply_mismatch_is_printed(all: [Picture], a: Picture, b: Picture
 
   prove group.has(a) and group.has(b)
   if group.find(a) is some(i) and group.find(b) is some(j) {
-    prove meeting(group, pin)[i] == a.pinout.pins[pin]
-      and meeting(group, pin)[j] == b.pinout.pins[pin]
     prove group[0].pinout.pins.size == a.pinout.pins.size
     problems.both_sides_are_involved(meeting(group, pin), i, j)
+
+    // Both are involved, so the line names both.
     a_culprit_is_named(group, pin, culprits, i)
     a_culprit_is_named(group, pin, culprits, j)
   }

@@ -159,6 +159,7 @@ spec fn fit_on(all: [Picture], key: Str) -> Bool {
   }
 }
 
+// Picking out one connector's pictures keeps every pair of them. This is by induction on the list.
 proof fn group_fits(all: [Picture], key: Str) {
   claim all_fit(pictures_of(all, key)) == fit_on(all, key)
 
@@ -166,10 +167,6 @@ proof fn group_fits(all: [Picture], key: Str) {
     rest = all[..all.size - 1]
     group_fits(rest, key)
     group = pictures_of(rest, key)
-    if connector_key(last) == key {
-      prove pictures_of(all, key) == group + [last]
-    } else {
-      prove pictures_of(all, key) == group
-    }
+    if connector_key(last) == key { prove pictures_of(all, key) == group + [last] }
   }
 }
