@@ -69,8 +69,8 @@ fn report_error(exit_code: u8, message: Str) -> u8 {
 fn check_and_print(files: [cli.File]) -> u8 {
   // 0 and 1 mean that the whole report was printed, and say whether the stack is clean.
   claim if result <= 1 {
-    any check(_) returned checked {
-      io.printed() == checked.text.bytes and (result == 0) == checked.is_clean
+    any check(named) returned checked {
+      named == files and io.printed() == checked.text.bytes and (result == 0) == checked.is_clean
     }
   }
 
