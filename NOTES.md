@@ -12,6 +12,8 @@
 4. Differently declared supply voltages on one contact are always reported.
 5. Outputs that compete, and inputs that nothing supplies, are always reported.
 6. A stack is only called clean if every picture was read and no problem was found.
+7. Pictures of one connector that are mirror images are refused, and pictures that fit together are accepted.
+8. A voltage is read exactly, with its sign, or else it's refused.
 
 ## Other rules that a user would notice
 - The first refusal ends the run, and no table is printed. A file with no picture is refused.
@@ -24,4 +26,5 @@
 - A voltage is refused if a line, other than an upright bar, comes just before it. In a sideways picture it's also refused if a line that's no wider than it is just above it. A wider one is a table's rule.
 - A voltage that's finer than a microvolt is refused, and never rounded.
 - A connector of two or four pins has no mirror image that the marker would reveal, so a wrong view on one isn't caught. With four pins it swaps pins 2 and 3. Seen from the top with the marker at the top left, pin 2 is to the right of it.
+- A comment's `#` has to be the first thing on its line. After an outline, it's a pin's name.
 - Files are UTF-8. Outside comments, a control character other than a tab is refused. In a comment, only a line break such as a lone CR is, since it would hide the lines after it.

@@ -79,17 +79,45 @@ the table to see that SDA meets SDA.
 
 ## What's proved, and what's tested
 
-Proved, once a picture's pins, labels, marker and view have been read:
+The proofs begin once a picture's lines have been split into words, with the columns of each.
+
+Proved, about one picture:
+- If a drawing is accepted, every word in it is a pin, or is in the label of exactly one pin: the one
+  on its side of the row, or the only one whose column it covers. The markers are the pins drawn as `*`.
+- A label is accepted exactly when its words are one of the forms in the table above, with none left
+  over. A voltage other than 0V is negative exactly when its word begins with `-`. One that's written
+  with all six places, as `-12.000000V` or `-12V000000`, is read exactly.
+- A drawing is given an orientation exactly when it has a view and just one marker, in a corner.
 - Drawing a connector from the other side, or turning it, gives the same pins in the same order, and
   each label ends up on exactly one of them.
-- A drawing is given an orientation exactly when it has a view and just one marker, in a corner.
-- On each contact, each of the three problems is found exactly when it's there. A stack is clean exactly
-  when there's none, and every connector is on at least two boards.
-- No picture is left out, and a clean stack never has two supply voltages on one contact.
+
+Proved, about the stack:
+- Pictures are accepted exactly when those of each connector are from different boards, have the same
+  number of pins, and aren't mirror images. With more than four pins, a wrong view or a mirrored
+  footprint always makes a mirror image. With two or four, nothing does.
+- Each problem that's there gets a line in the report, whatever else is wrong. The line gives the
+  connector, the pin's number, and just the boards and labels that are involved. So two supply voltages
+  on one contact are always printed as a mismatch that names both boards.
+- A stack is clean exactly when no contact has a problem, and every connector is on at least two boards.
 - On a contact with no problem, a live supply only meets loads and inputs of its own voltage, and
   unconnected pins.
+- A stack is only judged if every file was read, and no picture that was read is left out. The check
+  only ends with 0 or 1 if the whole report was printed, and 0 means that it's clean.
 
-Only tested: reading the text, which includes giving each word to its pin and reading voltages;
-matching the names of boards and connectors; which pictures are refused for not fitting together; and
-the printed report and exit code. The tests draw generated stacks in all eight ways, damage pictures
-at random, and run stacks of 400,000 contacts and of 20,000 boards.
+Only tested:
+- Splitting a file into pictures, headings, comments and words, counting columns, and noticing a line
+  that could be a voltage's sign.
+- That a well-drawn picture is accepted, and that its drawing and its view are oriented together.
+- Shorter spellings of a voltage, such as `3V3`, and how a label is written in the report.
+- Which names of boards and connectors count as the same.
+- The pin table, the count of problems, that the report has no other lines, the messages for refused
+  input, and the command line.
+
+The tests draw generated stacks in all eight ways, with the marker on either side, uneven spacing, wide
+characters and outlines. They damage those pictures, and expect each to be read or refused just as a
+separate, plain reader does it. Voltages are compared with a plain reader too, on generated ones and on
+every word of up to five characters from a small alphabet. A script runs stacks of 400,000 contacts and
+of 20,000 boards.
+
+Checked at run time, where a bug would stop the program: a line's words are in order from the left, and
+a drawing is a rectangle that's two pins wide.
