@@ -84,7 +84,7 @@ The proofs begin once a picture's lines have been split into words, with the col
 Proved, about one picture:
 - If a drawing is accepted, every word in it is a pin, or is in the label of exactly one pin: the one
   on its side of the row, or the only one whose column it covers. The markers are the pins drawn as `*`.
-- A label is accepted exactly when its words are one of the forms in the table above, with none left
+- Words make a label exactly when they have one of the forms in the table above, with none left
   over. A voltage other than 0V is negative exactly when its word begins with `-`. One that's written
   with all six places, as `-12.000000V` or `-12V000000`, is read exactly.
 - A drawing is given an orientation exactly when it has a view and just one marker, in a corner.

@@ -74,7 +74,9 @@ fn check_and_print(files: [cli.File]) -> u8 {
     }
   }
 
-  claim if check failed _ { result == 2 and io.with_stdout never called }
+  // 2 means that the input was refused, and then no table is printed.
+  claim (result == 2) == (check failed _)
+  claim if result == 2 { io.with_stdout never called }
 
   checked = check(files) catch refused { return report_error(2, refused.message) }
   io.with_stdout(print => print(checked.text)) catch e {

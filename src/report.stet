@@ -13,6 +13,11 @@ data Finding { pin: Int, problem: Problem, culprits: List<Int> }
 
 pub fn check(all: [Picture]) -> Report {
   claim succeeds == stack.fit_together(all)
+  claim if succeeds {
+    result.is_clean == every a in all {
+      is_sound_group(stack.pictures_of(all, stack.connector_key(a)))
+    }
+  }
 
   // A clean stack never has two boards that declare different supply voltages for one contact.
   claim if succeeds and result.is_clean {
@@ -39,6 +44,10 @@ pub fn check(all: [Picture]) -> Report {
     if is_sound(joint) { all_supplies_agree(joint.pictures) }
   } by {
     a_sound_joint_agrees(joint)
+  }
+
+  prove every joint in joints { is_sound(joint) == is_sound_group(joint.pictures) } by {
+    prove every pin in 0..joint.pin_count() { joint.contact(pin) == meeting(joint.pictures, pin) }
   }
 
   of(joints)
@@ -165,6 +174,13 @@ fn finding_line(joint: Joint, finding: Finding) -> Text {
   })
 
   "{joint.name()} pin {finding.pin + 1}: {finding.problem.text}: {pins.join(", ")}"
+}
+
+// The connector that these pictures show is on at least two boards, and has no problem.
+spec fn is_sound_group(group: [Picture]) -> Bool {
+  group.size > 1 and every pin in 0..group[0].pinout.pins.size {
+    every problem: Problem { not problems.has(meeting(group, pin), problem) }
+  }
 }
 
 // The text has a line for each problem on the connector that these pictures show.
