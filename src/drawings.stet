@@ -39,6 +39,8 @@ fn markers(pin_lines: [Line]) -> List<Spot> {
     for column, pin in pins {
       invariant every spot in found { is_starred(pin_lines, spot.row, spot.column) }
       invariant every done in 0..row { has_stars(found, done, pins_on(pin_lines[done])) }
+
+      // No star has been missed so far on this row either.
       invariant has_stars(found, row, pins[..column])
 
       if is_marker(pin) { found.push(Spot { row, column }) }

@@ -92,11 +92,7 @@ fn add_section(edit text: Text, name: Str, pins: Str, lines: [Text]) {
   claim every line in lines { has_line(text, line) }
 
   text.add("Connector {name}\n{pins}\n")
-  for line in lines {
-    invariant text.starts_with(old text) and text.ends_with("\n")
-
-    text.add("{line}\n")
-  }
+  for line in lines { text.add("{line}\n") }
 
   if not lines.is_empty() { text.add("\n") }
 }
