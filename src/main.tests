@@ -133,3 +133,25 @@ test "a reader that goes away ends the tool with 141" with scenarios {
     expect process.wait_for_exit(1m) == 141
   })
 }
+
+// Two 5V boards on H1, and two 12V boards whose connector is written as given.
+fn five_and_twelve(connector: Str) -> Text {
+  "board: A\nconnector: H1\nview: top\nV supply 5V * o GND\n"
+    + "board: B\nconnector: H1\nview: top\nV load 5V * o GND\n"
+    + "board: C\nconnector: {connector}\nview: top\nV supply 12V * o GND\n"
+    + "board: D\nconnector: {connector}\nview: top\nV load 12V * o GND\n"
+}
+
+test "an invisible character in a connector's name doesn't hide a mismatch" with scenarios {
+  with_tool(() => {
+    run = run_command("", input: five_and_twelve("H1\u{200b}"))
+    expect run.exit_code == 1 and run.stdout.contains("H1 pin 1: mismatched voltages")
+  })
+}
+
+test "nor does a comment or an outline after the name" with scenarios {
+  with_tool(() => {
+    expect run_command("", input: five_and_twelve(each("H1  # main header", "H1 -----", "H1 |")))
+      == refused("stdin:10: a connector's name can't have a comment or an outline beside it")
+  })
+}
