@@ -24,6 +24,7 @@ const slips = [
   "7",
   "電",
   "\u{301}",
+  "\u{200b}",
   " NC ",
 ]
 

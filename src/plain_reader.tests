@@ -83,8 +83,16 @@ fn has_key(row: Row, key: Str) -> Bool {
 
 fn field(heading: [Row], key: Str) -> Text {
   [row] = heading.filter(row => has_key(row, key)) else fail Unreadable {}
-  value = unicode.words(row.text.cut(':').1 else "").join(" ")
+  shown = (row.text.cut(':').1 else "").chars.filter(char => not unicode.is_default_ignorable(char))
+  value = unicode.words(shown.map(char => "{char}").join("")).join(" ")
   if value.is_empty() { fail Unreadable {} }
+  if key == "connector" {
+    if value.chars.any(char => char != ' ' and ink_of(char) != :letter)
+        or marks_of(value).any(mark => mark.is_stroke or mark.text == "#") {
+      fail Unreadable {}
+    }
+  }
+
   value
 }
 
