@@ -21,6 +21,8 @@
 - A connector that only one board has counts as a problem, since its name may be misspelled.
 - Each picture has its own `board:`, `connector:` and `view:` lines, in any order, above its drawing.
 - Case doesn't matter in board and connector names, headings, roles or voltages. A pin is always a small `o`.
+- Invisible characters in a board's or a connector's name, such as a zero-width space, are left out.
+- A connector's name is refused if it has an outline or a lone `#` in it or beside it. `Header #2` is a name.
 - A pin's name means nothing, even if it's `5V`. The exceptions are `GND` and `NC` when they stand alone.
 - An input that's tied to ground is reported, as mismatched and unsupplied, since it looks just like a signal that landed on the wrong pin.
 - A voltage is refused if a line, other than an upright bar, comes just before it. In a sideways picture it's also refused if a line that's no wider than it is just above it. A wider one is a table's rule.

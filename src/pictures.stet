@@ -46,7 +46,7 @@ fn read(file: Str, first: Line, heading: [Line], drawing: [Line]) -> Picture {
   Picture { board, connector, pinout, file, line: first.number }
 }
 
-// Returns what follows the field's colon, with single spaces, or none if that's missing or blank.
+// Returns what can be seen after the field's colon, with single spaces, or none if there's nothing.
 fn value(heading: [Line], field: Field) -> Text? {
   lines = heading.filter(line => field_of(line) == field)
   if lines.get(1) is some(second) {
@@ -54,7 +54,14 @@ fn value(heading: [Line], field: Field) -> Text? {
   }
 
   line = try lines.first()
-  words = unicode.words(try line.text.cut(':').1)
+  seen = unicode.split_where(try line.text.cut(':').1, unicode.is_default_ignorable).join("")
+
+  // As part of the name, it would keep these pins from being compared with the other boards'.
+  if field == :connector and source.has_comment_or_outline(seen) {
+    fail line.refusal("a connector's name can't have a comment or an outline beside it")
+  }
+
+  words = unicode.words(seen)
   if words.is_empty() { none } else { words.join(" ") }
 }
 

@@ -35,3 +35,9 @@ test "two drawings under one heading are refused" {
   expect refusal("{heading}{pins}\n{pins}")
     == "1: can't tell which way A's H1 faces: more than one pin is drawn as *"
 }
+
+test "a name may still have a number sign or a dash in it" {
+  name = each("Header #2", "J1-A", "J1 - A", "J+")
+  expect read_all("f", "{heading.replace("H1", name)}{pins}")[0].connector == name
+  expect refusal("{heading.replace("A", "Power -- rev B # old")}{pins}") == "accepted"
+}

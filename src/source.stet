@@ -52,6 +52,13 @@ fn is_comment(line: Str, words: [Word]) -> Bool {
   words.first()?.text == "#" and unicode.trim(line).starts_with("#")
 }
 
+pub fn has_comment_or_outline(text: Str) -> Bool {
+  (words, strokes) = split(text, [])
+  words.any(word => word.text == "#")
+    or not strokes.is_empty()
+    or text.chars.any(char => is_upright_bar(char))
+}
+
 fn is_line_break(char: Char) -> Bool {
   char is '\n' | '\u{b}' | '\u{c}' | '\r' | '\u{85}' | '\u{2028}' | '\u{2029}'
 }
