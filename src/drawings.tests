@@ -148,6 +148,25 @@ test "so is one before or just above a voltage that's read downward" {
     .ends_with("can't read `VEE load 12V`, the label of the pin in column 4: {unclear_sign}")
 }
 
+test "another pin's word doesn't hide the line above a voltage" {
+  picture = """
+    VEE
+    load
+    --
+          NC
+    12V
+    *     o
+    o     o
+    GND   GND
+    """
+  expect refusal(picture).ends_with(unclear_sign)
+}
+
+test "nor does a tab before that line" {
+  picture = "        VEE\n        load\n\t--\n        12V\n        *\n        o\n        GND"
+  expect refusal(picture) == "3: a tab has no fixed width, so a sideways picture has to use spaces"
+}
+
 test "a line above a voltage is a table's rule only if it's wider" {
   expect refusal("VEE\nload\n---\n12V\n*\no\nGND").ends_with(unclear_sign)
   expect refusal("VEE\nload\n----\n12V\n*\no\nGND") == "accepted"
