@@ -12,8 +12,8 @@ type Ink = blank | box_line | letter
 // A run of characters with the same ink, and the columns that it fills.
 data Mark { text: Text, columns: List<Int>, is_stroke: Bool }
 
-// `above` has the marks of the nearest line above that has any.
-data Row { number: Int, text: Text, marks: List<Mark>, above: List<Mark> }
+// A line that has words. `above` has the lines of nothing but strokes since the last such line.
+data Row { number: Int, text: Text, marks: List<Mark>, above: List<Row> }
 
 fn Row.words(self) -> List<Mark> { @marks.filter(mark => not mark.is_stroke) }
 fn Row.pins(self) -> List<Mark> { @marks.filter(mark => mark.text == "o" or mark.text == "*") }
@@ -40,9 +40,9 @@ fn all_pictures(file: Str, text: Str) -> List<Picture> {
 }
 
 fn rows_of(text: Str) -> List<Row> {
-  var rows = List<Row>(), above = List<Mark>()
+  var rows = List<Row>(), above = List<Row>()
   for at, line in text.trim_prefix("\u{feff}").lines() {
-    row = Row { number: at + 1, text: line, marks: marks_of(line), above }
+    row = Row { number: at + 1, text: line, marks: marks_of(line), above: [] }
     is_comment = unicode.trim(line).starts_with("#") and row.marks[0].text == "#"
     for char in line.chars {
       is_break = "\r\u{b}\u{c}\u{85}\u{2028}\u{2029}".contains("{char}")
@@ -51,8 +51,11 @@ fn rows_of(text: Str) -> List<Row> {
     }
 
     if is_comment or row.marks.is_empty() { continue }
-    above = row.marks
-    if not row.words().is_empty() { rows.push(row) }
+    if row.words().is_empty() {
+      above.push(row)
+    } else {
+      rows.push(Row { ..row, above: replace(edit above, []) })
+    }
   }
 
   rows
@@ -129,13 +132,15 @@ fn upright(row: Row) -> List<Label> {
   }
 
   if not sides[1].is_empty() { fail Unreadable {} }
-  [label(sides[0], false), label(sides[2], false)]
+  [label(sides[0], []), label(sides[2], [])]
 }
 
 fn sideways(drawing: [Row]) -> List<List<Label>> {
   [upper, lower] = drawing.filter(row => not row.pins().is_empty()) else fail Unreadable {}
   columns = upper.pins().map(pin => pin.columns[0])
-  if drawing.any(row => row.text.has('\t') or upper.number < row.number < lower.number)
+  all_rows = drawing.flat_map(row => row.above + [row])
+  if all_rows.any(row => row.text.has('\t'))
+      or drawing.any(row => upper.number < row.number < lower.number)
       or [upper, lower].any(row => row.words() != row.pins())
       or lower.pins().map(pin => pin.columns[0]) != columns {
     fail Unreadable {}
@@ -151,22 +156,25 @@ fn sideways(drawing: [Row]) -> List<List<Label>> {
       fail Unreadable {}
     }
 
-    columns.map(column => label(words.filter(((_, word)) => word.columns.has(column)), true))
+    columns.map(column => label(words.filter(((_, word)) => word.columns.has(column)), all_rows))
   })
 }
 
-fn label(words: [(Row, Mark)], is_read_downward: Bool) -> Label {
+// `rows` are those of a sideways picture, and there are none for an upright one.
+fn label(words: [(Row, Mark)], rows: [Row]) -> Label {
   if words.is_empty() { fail Unreadable {} }
   if words.get(2) is some((row, voltage)) {
     at = row.marks.find(voltage) else panic("a word is on its own row")
     is_after_stroke = at > 0 and row.marks[at - 1].is_stroke
-    is_under_stroke = row.above.any(mark => {
-      mark.is_stroke
-        and mark.columns.size <= voltage.columns.size
-        and mark.columns.any(column => voltage.columns.has(column))
+    strokes = rows
+      .filter(other => words[1].0.number <= other.number < row.number)
+      .flat_map(other => other.marks.filter(mark => mark.is_stroke))
+    is_under_stroke = voltage.columns.any(column => {
+      strokes.last_where(stroke => stroke.columns.has(column)) is some(nearest)
+        and nearest.columns.size <= voltage.columns.size
     })
 
-    if is_after_stroke or (is_read_downward and is_under_stroke) { fail Unreadable {} }
+    if is_after_stroke or is_under_stroke { fail Unreadable {} }
   }
 
   texts = words.map(((_, word)) => word.text)

@@ -1,0 +1,47 @@
+// A label that's read downward is refused if there's a dash between its role and its voltage,
+// whatever the rest of the picture looks like.
+import random { Rng }
+import ./drawings
+import ./labels { Role }
+import ./source { Refusal }
+
+// The first pin's role, or none if the picture is refused.
+fn first_role(lines: [Text], is_below: Bool) -> Role? {
+  rest: List<Text> = ["        *       o", "        o       o"]
+  others: List<Text> = ["        NC      NC"]
+  picture = if is_below { others + rest + lines } else { lines + rest + others }
+  drawing = drawings.read(source.lines(picture.join("\n")), :top) catch Refusal(_) { return none }
+  drawing.rows[if is_below { 1 } else { 0 }][0].role
+}
+
+// Spreads the words over nine lines, in order.
+fn spread(words: [Text], edit rng: Rng) -> List<Text> {
+  var column = copy words
+  while column.size < 9 {
+    column.insert(rng.below(column.size + 1), ["", "", "|"][rng.below(3)])
+  }
+
+  column
+}
+
+test "a dash is refused just when it's between the role and the voltage, whatever is beside it" (
+  is_below: Bool,
+  seed: u32,
+) {
+  var rng = random.new(seed), words: List<Text> = ["VEE", "load", "12V"]
+  dash_at = each(0..=3)
+  words.insert(dash_at, each("--", "─", " +-", "═══"))
+  first = spread(words, edit rng)
+  second = spread(["A", "--", "in", "5V"], edit rng)
+  lines = List.filled_by(9, at => "        {first[at].pad_end(8)}{second[at]}")
+  expect first_role(lines, is_below) == if dash_at == 2 { none } else { some(Role.load(12)) }
+
+  // An editor shows the same picture when the dash is indented with a tab.
+  if dash_at == 2 {
+    tabbed = List.filled_by(9, at => {
+      if first[at] == words[2] { "\t{lines[at][8..]}" } else { lines[at] }
+    })
+
+    expect first_role(tabbed, is_below) is none
+  }
+}
