@@ -25,7 +25,8 @@
 - A connector's name is refused if it has an outline or a lone `#` in it or beside it. `Header #2` is a name.
 - A pin's name means nothing, even if it's `5V`. The exceptions are `GND` and `NC` when they stand alone.
 - An input that's tied to ground is reported, as mismatched and unsupplied, since it looks just like a signal that landed on the wrong pin.
-- A voltage is refused if a line, other than an upright bar, comes just before it. In a sideways picture it's also refused if a line that's no wider than it is just above it. A wider one is a table's rule.
+- A voltage is refused if a line, other than an upright bar, comes just before it. In a sideways picture it's also refused if the nearest line above it is no wider than it, and is no higher up than its role. A wider one is a table's rule.
+- A tab is refused in a sideways picture's labels and pins, and in any horizontal line above or among them.
 - A voltage that's finer than a microvolt is refused, and never rounded.
 - A connector of two or four pins has no mirror image that the marker would reveal, so a wrong view on one isn't caught. With four pins it swaps pins 2 and 3. Seen from the top with the marker at the top left, pin 2 is to the right of it.
 - A comment's `#` has to be the first thing on its line. After an outline, it's a pin's name.

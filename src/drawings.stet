@@ -70,8 +70,11 @@ fn upright_row(line: Line) -> List<Label> {
 fn sideways_rows(lines: [Line]) -> List<List<Label>> {
   claim if succeeds { is_sideways_reading(lines, result) }
 
-  if lines.first_where(line => line.text.has('\t')) is some(line) {
-    fail line.refusal("a tab has no fixed width, so a sideways picture has to use spaces")
+  if lines.filter_map(line => line.first_tab).first() is some(line) {
+    fail Refusal {
+      line,
+      reason: "a tab has no fixed width, so a sideways picture has to use spaces",
+    }
   }
 
   at = lines.find_where(line => has_pins(line)) else panic("a sideways picture has pins")
@@ -148,15 +151,16 @@ fn label(words: [Word], direction: Direction, pin_line: Line, pin: Str) -> Label
 
   texts = words.map(word => word.text)
   found = labels.parse(texts) catch problem { fail unreadable(texts, problem, pin_line, pin) }
-  if words is [_, _, voltage] and may_have_lost_its_sign(voltage, direction) {
+  if words is [_, role, voltage] and may_have_lost_its_sign(role, voltage, direction) {
     fail unreadable(texts, :unclear_sign, pin_line, pin)
   }
 
   found
 }
 
-fn may_have_lost_its_sign(voltage: Word, direction: Direction) -> Bool {
-  voltage.is_after_stroke or (direction == :downward and voltage.is_under_stroke)
+fn may_have_lost_its_sign(role: Word, voltage: Word, direction: Direction) -> Bool {
+  voltage.is_after_stroke
+    or (direction == :downward and voltage.dash_above is some(line) and line >= role.line)
 }
 
 fn unreadable(texts: [Str], problem: BadLabel, pin_line: Line, pin: Str) -> Refusal {
@@ -237,6 +241,7 @@ spec fn is_drawn_pin(word: Word) -> Bool { word.text == "o" or word.text == "*" 
 spec fn says(words: [Word], direction: Direction, label: Label) -> Bool {
   labels.spells(words.map(word => word.text), label)
     and if words.size == 3 {
-      not words[2].is_after_stroke and (direction == :across or not words[2].is_under_stroke)
+      not words[2].is_after_stroke
+        and if direction == :downward and words[2].dash_above is some(line) { line < words[1].line }
     }
 }

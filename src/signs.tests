@@ -24,7 +24,7 @@ fn spread(words: [Text], edit rng: Rng) -> List<Text> {
   column
 }
 
-test "a dash is refused just when it's between the role and the voltage, whatever is beside it" (
+test "a dash is refused just when it could be a sign, whatever is beside it" (
   is_below: Bool,
   seed: u32,
 ) {
@@ -34,7 +34,10 @@ test "a dash is refused just when it's between the role and the voltage, whateve
   first = spread(words, edit rng)
   second = spread(["A", "--", "in", "5V"], edit rng)
   lines = List.filled_by(9, at => "        {first[at].pad_end(8)}{second[at]}")
-  expect first_role(lines, is_below) == if dash_at == 2 { none } else { some(Role.load(12)) }
+
+  // On the same line as the other pin's voltage, the dash could be that one's sign.
+  is_unclear = dash_at == 2 or first.find(words[dash_at]) == second.find("5V")
+  expect first_role(lines, is_below) == if is_unclear { none } else { some(Role.load(12)) }
 
   // An editor shows the same picture when the dash is indented with a tab.
   if dash_at == 2 {

@@ -5,23 +5,32 @@ import unicode
 pub data Refusal { line: Int, reason: Text }
 
 // A word covers the columns from `start` up to `end`, as a terminal or an editor shows them.
-// Strokes aren't words, but one that comes just before a word or just above it could be its sign.
-pub data Word { text: Str, start: Int, end: Int, is_after_stroke: Bool, is_under_stroke: Bool }
+// Strokes aren't words, but one that comes just before a word or is above it could be its sign.
+pub data Word {
+  text: Str,
+  line: Int,
+  start: Int,
+  end: Int,
+  is_after_stroke: Bool,
+  dash_above: Int?,  // the line of the nearest short stroke above it, however far that is
+}
 
-// The columns of a piece of an outline or a leader line, other than an upright bar.
-data Stroke { start: Int, end: Int }
+// Where a piece of an outline or a leader line is. An upright bar isn't one.
+data Stroke { line: Int, start: Int, end: Int }
 
-pub data Line { number: Int, text: Str, words: List<Word> }
+// `first_tab` is the number of this line, or of an outline just above it, if that has a tab.
+pub data Line { number: Int, text: Str, words: List<Word>, first_tab: Int? }
   where words.size > 0 and every at in 1..words.size { words[at - 1].start <= words[at].start }
 
 pub fn Line.refusal(self, reason: Str) -> Refusal { Refusal { line: @number, reason } }
 
 // Returns the lines that have words, apart from comments. Outlines and leader lines aren't words.
 pub fn lines(text: Str) -> List<Line> {
-  var found = List<Line>(), above = List<Stroke>()
+  var found = List<Line>(), first_tab: Int? = none
+  var above = List<Stroke?>()  // The latest stroke in each column.
   for index, line in text.trim_prefix("\u{feff}").lines() {
     number = index + 1
-    (words, strokes) = split(line, above)
+    (words, strokes) = split(line, number, above)
     if is_comment(line, words) {
       // An editor may show the rest as lines of their own, which would be skipped with the comment.
       if line.chars.any(char => is_line_break(char)) {
@@ -39,8 +48,15 @@ pub fn lines(text: Str) -> List<Line> {
     }
 
     if words.is_empty() and strokes.is_empty() { continue }
-    above = strokes
-    if not words.is_empty() { found.push(Line { number, text: line, words }) }
+    for stroke in strokes {
+      above.grow_to(stroke.end, none)
+      for column in stroke.start..stroke.end { above[column] = stroke }
+    }
+
+    if first_tab is none and line.has('\t') { first_tab = number }
+    if not words.is_empty() {
+      found.push(Line { number, text: line, words, first_tab: first_tab.take() })
+    }
   }
 
   found
@@ -53,7 +69,7 @@ fn is_comment(line: Str, words: [Word]) -> Bool {
 }
 
 pub fn has_comment_or_outline(text: Str) -> Bool {
-  (words, strokes) = split(text, [])
+  (words, strokes) = split(text, 1, [])
   words.any(word => word.text == "#")
     or not strokes.is_empty()
     or text.chars.any(char => is_upright_bar(char))
@@ -63,7 +79,7 @@ fn is_line_break(char: Char) -> Bool {
   char is '\n' | '\u{b}' | '\u{c}' | '\r' | '\u{85}' | '\u{2028}' | '\u{2029}'
 }
 
-fn split(line: Str, above: [Stroke]) -> (List<Word>, List<Stroke>) {
+fn split(line: Str, number: Int, above: [Stroke?]) -> (List<Word>, List<Stroke>) {
   var words = List<Word>(), strokes = List<Stroke>()
   var rest = line, end = 0, is_after_stroke = false
   loop {
@@ -78,10 +94,10 @@ fn split(line: Str, above: [Stroke]) -> (List<Word>, List<Stroke>) {
     end = start + unicode.display_width(text)
     is_stroke = is_box_drawing(first) or is_ascii_stroke(text)
     if is_stroke {
-      strokes.push(Stroke { start, end })
+      strokes.push(Stroke { line: number, start, end })
     } else {
-      is_under_stroke = has_short_stroke(above, start, end)
-      words.push(Word { text, start, end, is_after_stroke, is_under_stroke })
+      dash_above = nearest_short_stroke(above, start, end)
+      words.push(Word { text, line: number, start, end, is_after_stroke, dash_above })
     }
 
     is_after_stroke = is_stroke
@@ -90,10 +106,15 @@ fn split(line: Str, above: [Stroke]) -> (List<Word>, List<Stroke>) {
 }
 
 // A stroke that's wider than the columns is a table's rule, which nobody would take for a sign.
-fn has_short_stroke(strokes: [Stroke], start: Int, end: Int) -> Bool {
-  first = strokes.partition_point(stroke => stroke.end <= start)
-  last = strokes.partition_point(stroke => stroke.start < end)
-  first < last and strokes[first..last].any(stroke => stroke.end - stroke.start <= end - start)
+fn nearest_short_stroke(above: [Stroke?], start: Int, end: Int) -> Int? {
+  var nearest: Int? = none
+  for column in start..min(end, above.size) {
+    if above[column] is some(stroke) and stroke.end - stroke.start <= end - start {
+      nearest = max(stroke.line, nearest else stroke.line)
+    }
+  }
+
+  nearest
 }
 
 fn is_gap(char: Char) -> Bool { char.is_space() or is_upright_bar(char) }
