@@ -155,3 +155,10 @@ test "nor does a comment or an outline after the name" with scenarios {
       == refused("stdin:10: a connector's name can't have a comment or an outline beside it")
   })
 }
+
+test "files that each begin with a byte-order mark can be piped in together" with scenarios {
+  with_tool(() => {
+    expect run_command("", input: "\u{feff}{power}\r\n\u{feff}{radio}")
+      == run_command("power radio")
+  })
+}
