@@ -25,6 +25,7 @@ const slips = [
   "電",
   "\u{301}",
   "\u{200b}",
+  "\u{feff}",
   " NC ",
 ]
 

@@ -41,7 +41,8 @@ fn all_pictures(file: Str, text: Str) -> List<Picture> {
 
 fn rows_of(text: Str) -> List<Row> {
   var rows = List<Row>(), above = List<Row>()
-  for at, line in text.trim_prefix("\u{feff}").lines() {
+  unmarked = text.trim_prefix("\u{feff}").replace("\n\u{feff}", "\n")
+  for at, line in unmarked.lines() {
     row = Row { number: at + 1, text: line, marks: marks_of(line), above: [] }
     is_comment = unicode.trim(line).starts_with("#") and row.marks[0].text == "#"
     for char in line.chars {
