@@ -28,7 +28,9 @@ pub fn Line.refusal(self, reason: Str) -> Refusal { Refusal { line: @number, rea
 pub fn lines(text: Str) -> List<Line> {
   var found = List<Line>(), first_tab: Int? = none
   var above = List<Stroke?>()  // The latest stroke in each column.
-  for index, line in text.trim_prefix("\u{feff}").lines() {
+  for index, saved in text.lines() {
+    // A byte-order mark begins a file, and so may begin any line once files have been joined.
+    line = saved.trim_prefix("\u{feff}")
     number = index + 1
     (words, strokes) = split(line, number, above)
     if is_comment(line, words) {
