@@ -4,6 +4,11 @@
 - **What does the corner marker mark?** It's taken to be the same corner of the stack on every board, so marked pins always meet. If a team marks each footprint's own pin 1 instead, a mirrored footprint shows up as a picture that is the mirror image of the others. That is refused, since a wrong view looks just the same.
 - **Does every pin pass through the whole stack?** It's taken to, as on a stack-through header, so the order of the boards doesn't matter. A contact that is cut at one board can't be described.
 - **How close must two voltages be?** They must be equal. There are no ranges or tolerances, because the spec says that differently declared supply voltages are always reported.
+- **May one stack have two connectors that no board shares?** It may today. So if two boards write `H1` and two write `HI` or `H 1`, the pairs are never compared, and 5V against 12V is called clean. The alternative is to report boards that fall into groups with no connector in common, or to have the team list its connectors once.
+- **Should a picture also show a second landmark?** With one marker, some mistakes give a valid picture of another connector, and can hide a short. They are a marker in the diagonally opposite corner, a wrong view together with a mirrored marker, and a wrong view on two or four pins. With four pins it swaps pins 2 and 3. Only reading the table catches these.
+- **Should pins' names be checked?** They mean nothing today, apart from `GND` and `NC` alone. So `SDA` on `SCL` is clean, `-12V load 12V` is plus 12V, and `GND NC` is an unconnected pin called GND. A warning would catch these, but would also flag `TX` on `RX`.
+- **Should a comment that looks like a row be refused?** It's skipped today, so that a row can be commented out. But a pin called `#` that comes first on its line is skipped too, with its row. That's only noticed if the pin counts then differ.
+- **Should lines be followed, or refused where they could mislead?** They're skipped today. So leader lines that cross don't swap two labels, and in a sideways picture `---` above `5V` is a table's rule and not a sign.
 
 ## Rules that must always hold
 1. Redrawing a connector from the other side, or turning the picture, never changes which pins meet.
@@ -23,11 +28,10 @@
 - Case doesn't matter in board and connector names, headings, roles or voltages. A pin is always a small `o`.
 - Invisible characters in a board's or a connector's name, such as a zero-width space, are left out.
 - A connector's name is refused if it has an outline or a lone `#` in it or beside it. `Header #2` is a name.
-- A pin's name means nothing, even if it's `5V`. The exceptions are `GND` and `NC` when they stand alone.
 - An input that's tied to ground is reported, as mismatched and unsupplied, since it looks just like a signal that landed on the wrong pin.
 - A voltage is refused if a line, other than an upright bar, comes just before it. In a sideways picture it's also refused if the nearest line above it is no wider than it, and is no higher up than its role. A wider one is a table's rule.
 - A tab is refused in a sideways picture's labels and pins, and in any horizontal line above or among them.
 - A voltage that's finer than a microvolt is refused, and never rounded.
-- A connector of two or four pins has no mirror image that the marker would reveal, so a wrong view on one isn't caught. With four pins it swaps pins 2 and 3. Seen from the top with the marker at the top left, pin 2 is to the right of it.
-- A comment's `#` has to be the first thing on its line. After an outline, it's a pin's name.
+- A connector of four pins has no long side. Seen from the top with the marker at the top left, pin 2 is to the right of it.
+- A comment's `#` has to be the first thing on its line, with a blank, an upright bar, a box-drawing character or nothing next. After an outline, it's a pin's name.
 - Files are UTF-8, and a byte-order mark at the start of any line is skipped, so they can be joined. Outside comments, a control character other than a tab is refused. In a comment, only a line break such as a lone CR is, since it would hide the lines after it.
