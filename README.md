@@ -75,7 +75,8 @@ Every pin needs a label, which is a one-word name, a role and usually a voltage 
 | `SPARE nc`, or just `NC` | isn't connected on this board | |
 
 All the pins on a contact, apart from `nc`, must have the same voltage. Names aren't compared, so read
-the table to see that SDA meets SDA.
+the table to see that SDA meets SDA. Check too that each connector has one table, with all of its
+boards: a name that two boards misspell in the same way is taken for another connector.
 
 ## What's proved, and what's tested
 
@@ -85,16 +86,17 @@ Proved, about one picture:
 - If a drawing is accepted, every word in it is a pin, or is in the label of exactly one pin: the one
   on its side of the row, or the only one whose column it covers. The markers are the pins drawn as `*`.
 - Words make a label exactly when they have one of the forms in the table above, with none left
-  over. A voltage other than 0V is negative exactly when its word begins with `-`. One that's written
-  with all six places, as `-12.000000V` or `-12V000000`, is read exactly.
+  over. A voltage other than 0V is negative exactly when its word begins with `-`. Its value is only
+  proved to be exact when it's written with all six places, as `-12.000000V` or `-12V000000`.
 - A drawing is given an orientation exactly when it has a view and just one marker, in a corner.
 - Drawing a connector from the other side, or turning it, gives the same pins in the same order, and
   each label ends up on exactly one of them.
 
 Proved, about the stack:
 - Pictures are accepted exactly when those of each connector are from different boards, have the same
-  number of pins, and aren't mirror images. With more than four pins, a wrong view or a mirrored
-  footprint always makes a mirror image. With two or four, nothing does.
+  number of pins, and aren't mirror images. With more than four pins, either a wrong view or a mirrored
+  footprint makes a mirror image, but both together don't. Nor does a marker in the diagonally opposite
+  corner. With two or four pins, nothing does.
 - Each problem that's there gets a line in the report, whatever else is wrong. The line gives the
   connector, the pin's number, and just the boards and labels that are involved. So two supply voltages
   on one contact are always printed as a mismatch that names both boards.
@@ -108,16 +110,18 @@ Only tested:
 - Splitting a file into pictures, headings, comments and words, counting columns, and noticing a line
   that could be a voltage's sign.
 - That a well-drawn picture is accepted, and that its drawing and its view are oriented together.
-- Shorter spellings of a voltage, such as `3V3`, and how a label is written in the report.
-- Which names of boards and connectors count as the same.
+- The value of a voltage as it's usually written, such as `3.3V` or `3V3`, that other words aren't taken
+  for voltages, and how a label is written in the report.
+- Which names of boards and connectors count as the same, and so which pictures are compared.
 - The pin table, the count of problems, that the report has no other lines, the messages for refused
   input, and the command line.
 
 The tests draw generated stacks in all eight ways, with the marker on either side, uneven spacing, wide
 characters and outlines. They damage those pictures, and expect each to be read or refused just as a
 separate, plain reader does it. Voltages are compared with a plain reader too, on generated ones and on
-every word of up to five characters from a small alphabet. A script runs stacks of 400,000 contacts and
-of 20,000 boards.
+every word of up to five characters from a small alphabet. Other tests put invisible characters,
+comments and outlines around names, put dashes among a label's words, and join files. A script runs
+stacks of 400,000 contacts and of 20,000 boards.
 
 Checked at run time, where a bug would stop the program: a line's words are in order from the left, and
 a drawing is a rectangle that's two pins wide.
