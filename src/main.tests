@@ -162,3 +162,30 @@ test "files that each begin with a byte-order mark can be piped in together" wit
       == run_command("power radio")
   })
 }
+
+test "two pairs of boards that nothing joins aren't called clean" with scenarios {
+  name = each("HI", "H 1", "H-1", "H1 (main)")
+  input = "board: Power\nconnector: H1\nview: top\nV supply 5V * o GND\n\n"
+    + "board: OBC\nconnector: H1\nview: underside\nGND o * V load 5V\n\n"
+    + "board: Battery\nconnector: {name}\nview: top\nV supply 12V * o GND\n\n"
+    + "board: Radio\nconnector: {name}\nview: top\nV load 12V * o GND\n\n"
+  stdout = """
+    Connector H1
+    Pin  Power        OBC
+      1  V supply 5V  V load 5V
+      2  GND          GND
+
+    Connector {name}
+    Pin  Battery       Radio
+      1  V supply 12V  V load 12V
+      2  GND           GND
+
+    The boards form separate stacks: Power, OBC (on H1); Battery, Radio (on {name})
+
+    1 problem found.
+
+    """
+  with_tool(() => {
+    expect run_command("", input: input) == CommandResult { exit_code: 1, stdout }
+  })
+}
