@@ -2,6 +2,7 @@
 part proofs/report
 
 import unicode
+import ./groups
 import ./labels { Label }
 import ./pictures { Picture }
 import ./problems { Problem }
@@ -18,6 +19,9 @@ pub fn check(all: [Picture]) -> Report {
       is_sound_group(stack.pictures_of(all, stack.connector_key(a)))
     }
   }
+
+  // No board of a clean stack is cut off from the others, with nothing to compare it with them.
+  claim if succeeds and result.is_clean { groups.all_joined(all) }
 
   // A clean stack never has two boards that declare different supply voltages for one contact.
   claim if succeeds and result.is_clean {
