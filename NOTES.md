@@ -4,7 +4,6 @@
 - **What does the corner marker mark?** It's taken to be the same corner of the stack on every board, so marked pins always meet. If a team marks each footprint's own pin 1 instead, a mirrored footprint shows up as a picture that is the mirror image of the others. That is refused, since a wrong view looks just the same.
 - **Does every pin pass through the whole stack?** It's taken to, as on a stack-through header, so the order of the boards doesn't matter. A contact that is cut at one board can't be described.
 - **How close must two voltages be?** They must be equal. There are no ranges or tolerances, because the spec says that differently declared supply voltages are always reported.
-- **May one stack have two connectors that no board shares?** It may today. So if two boards write `H1` and two write `HI` or `H 1`, the pairs are never compared, and 5V against 12V is called clean. The alternative is to report boards that fall into groups with no connector in common, or to have the team list its connectors once.
 - **Should a picture also show a second landmark?** With one marker, some mistakes give a valid picture of another connector, and can hide a short. They are a marker in the diagonally opposite corner, a wrong view together with a mirrored marker, and a wrong view on two or four pins. With four pins it swaps pins 2 and 3. Only reading the table catches these.
 - **Should pins' names be checked?** They mean nothing today, apart from `GND` and `NC` alone. So `SDA` on `SCL` is clean, `-12V load 12V` is plus 12V, and `GND NC` is an unconnected pin called GND. A warning would catch these, but would also flag `TX` on `RX`.
 - **Should a comment that looks like a row be refused?** It's skipped today, so that a row can be commented out. But a pin called `#` that comes first on its line is skipped too, with its row. That's only noticed if the pin counts then differ.
@@ -14,16 +13,19 @@
 1. Redrawing a connector from the other side, or turning the picture, never changes which pins meet.
 2. Each label belongs to exactly one pin. None is lost, shared or given to a pin by a guess.
 3. A picture whose orientation can't be determined is refused.
-4. Differently declared supply voltages on one contact are always reported.
+4. Differently declared supply voltages on one contact are always reported, also when the boards form separate stacks.
 5. Outputs that compete, and inputs that nothing supplies, are always reported.
 6. A stack is only called clean if every picture was read and no problem was found.
 7. Pictures of one connector that are mirror images are refused, and pictures that fit together are accepted.
 8. A voltage is read exactly, with its sign, or else it's refused.
+9. A stack is only called clean if every board is joined to every other, directly or through other boards.
+10. Boards that are all joined are never reported as separate stacks, whatever the order of the pictures and files.
 
 ## Other rules that a user would notice
 - The first refusal ends the run, and no table is printed. A file with no picture is refused.
 - Pictures of one connector are refused if their pin counts differ, or if two are from the same board. Pad a shorter header with NC.
-- A connector that only one board has counts as a problem, since its name may be misspelled.
+- A connector that only one board has counts as a problem, since its name may be misspelled. A board that's joined to no other is reported only in that way, and makes no group.
+- The line about separate stacks comes after the last connector's table and problems, and before an empty line and the count. Each group lists its boards, and then every connector that any of them has. Groups, boards and connectors are in the order in which the input first names them, and are spelled as they are there.
 - Each picture has its own `board:`, `connector:` and `view:` lines, in any order, above its drawing.
 - Case doesn't matter in board and connector names, headings, roles or voltages. A pin is always a small `o`.
 - Invisible characters in a board's or a connector's name, such as a zero-width space, are left out.

@@ -75,8 +75,21 @@ Every pin needs a label, which is a one-word name, a role and usually a voltage 
 | `SPARE nc`, or just `NC` | isn't connected on this board | |
 
 All the pins on a contact, apart from `nc`, must have the same voltage. Names aren't compared, so read
-the table to see that SDA meets SDA. Check too that each connector has one table, with all of its
-boards: a name that two boards misspell in the same way is taken for another connector.
+the table to see that SDA meets SDA.
+
+## One run checks one stack
+
+Two boards are joined if they have a connector of the same name, and a group is all the boards that
+are joined, directly or through other boards. Two or more groups count as one problem:
+
+    The boards form separate stacks: Power, OBC (on H1); Battery, Radio (on HI)
+
+Look for a misspelled connector. If you do have two stacks, run the program once for each.
+
+A connector that only some of the boards have is fine, so long as at least two have it and the boards
+make one group. **So a name that two boards misspell alike goes unnoticed if another connector joins
+them to the rest,** and those pins aren't compared with the other boards'. The program doesn't guess
+at look-alike names, so check that each connector has one table, with all of its boards.
 
 ## What's proved, and what's tested
 

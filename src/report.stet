@@ -2,7 +2,7 @@
 part proofs/report
 
 import unicode
-import ./groups
+import ./groups { Group }
 import ./labels { Label }
 import ./pictures { Picture }
 import ./problems { Problem }
@@ -15,9 +15,10 @@ data Finding { pin: Int, problem: Problem, culprits: List<Int> }
 pub fn check(all: [Picture]) -> Report {
   claim succeeds == stack.fit_together(all)
   claim if succeeds {
-    result.is_clean == every a in all {
-      is_sound_group(stack.pictures_of(all, stack.connector_key(a)))
-    }
+    result.is_clean
+      == (groups.all_joined(all) and every a in all {
+        is_sound_group(stack.pictures_of(all, stack.connector_key(a)))
+      })
   }
 
   // No board of a clean stack is cut off from the others, with nothing to compare it with them.
@@ -54,7 +55,7 @@ pub fn check(all: [Picture]) -> Report {
     prove every pin in 0..joint.pin_count() { joint.contact(pin) == meeting(joint.pictures, pin) }
   }
 
-  of(joints)
+  of(joints, groups.find(all))
 }
 
 spec fn supplies_agree(a: [Label], b: [Label]) -> Bool {
@@ -63,8 +64,8 @@ spec fn supplies_agree(a: [Label], b: [Label]) -> Bool {
   }
 }
 
-fn of(joints: [Joint]) -> Report {
-  claim result.is_clean == every joint in joints { is_sound(joint) }
+fn of(joints: [Joint], joined: [Group]) -> Report {
+  claim result.is_clean == (joined.size <= 1 and every joint in joints { is_sound(joint) })
   claim every joint in joints { shows_problems(result.text, joint.pictures) }
 
   var text = "", count = 0
@@ -84,11 +85,21 @@ fn of(joints: [Joint]) -> Report {
     count += lines.size
   }
 
+  if joined.size > 1 {
+    text.add("{separate_stacks_line(joined)}\n\n")
+    count += 1
+  }
+
   text.add(
     "{if count == 0 { "No problems" } else { count.with_noun("problem", "problems") }} found.\n"
   )
 
   Report { text, is_clean: count == 0 }
+}
+
+fn separate_stacks_line(joined: [Group]) -> Text {
+  listed = joined.map(group => "{group.boards.join(", ")} (on {group.connectors.join(", ")})")
+  "The boards form separate stacks: {listed.join("; ")}"
 }
 
 fn add_section(edit text: Text, name: Str, pins: Str, lines: [Text]) {

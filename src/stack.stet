@@ -35,6 +35,7 @@ pub fn Misfit.reason(self) -> Text {
   }
 }
 
+pub fn board_key(picture: Picture) -> Text { unicode.name_key(picture.board) }
 pub fn connector_key(picture: Picture) -> Text { unicode.name_key(picture.connector) }
 
 pub fn assemble(all: [Picture]) -> List<Joint> {
@@ -92,10 +93,10 @@ fn join(group: [Picture]) -> Joint {
   first = group[0]
   var by_board = Map<Text, Size>()
   for index, picture in group {
-    invariant every key, at in by_board { at < index and unicode.name_key(group[at].board) == key }
-    invariant every at in 0..index { by_board.get(unicode.name_key(group[at].board)) == at }
+    invariant every key, at in by_board { at < index and board_key(group[at]) == key }
+    invariant every at in 0..index { by_board.get(board_key(group[at])) == at }
 
-    board = unicode.name_key(picture.board)
+    board = board_key(picture)
     if by_board.get(board) is some(earlier) {
       fail Misfit { picture, earlier: group[earlier], cause: :drawn_twice }
     }
@@ -135,7 +136,7 @@ spec fn all_fit(group: [Picture]) -> Bool {
 }
 
 spec fn fits(a: Picture, b: Picture) -> Bool {
-  unicode.name_key(a.board) != unicode.name_key(b.board)
+  board_key(a) != board_key(b)
     and a.pinout.pins.size == b.pinout.pins.size
     and a.pinout.marked_side == b.pinout.marked_side
 }
@@ -144,7 +145,7 @@ spec fn fits(a: Picture, b: Picture) -> Bool {
 spec fn is_true(misfit: Misfit) -> Bool {
   (a, b) = (misfit.picture, misfit.earlier)
   match misfit.cause {
-    :drawn_twice => unicode.name_key(a.board) == unicode.name_key(b.board)
+    :drawn_twice => board_key(a) == board_key(b)
     :other_size => a.pinout.pins.size != b.pinout.pins.size
     :mirrored => a.pinout.marked_side != b.pinout.marked_side
   }
