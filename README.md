@@ -113,7 +113,10 @@ Proved, about the stack:
 - Each problem that's there gets a line in the report, whatever else is wrong. The line gives the
   connector, the pin's number, and just the boards and labels that are involved. So two supply voltages
   on one contact are always printed as a mismatch that names both boards.
-- A stack is clean exactly when no contact has a problem, and every connector is on at least two boards.
+- A stack is clean exactly when no contact has a problem, every connector is on at least two boards,
+  and every board is joined to every other, directly or through other boards.
+- If two boards aren't joined, though each is joined to some other board, the line about separate stacks
+  is printed. It's never written for boards that are all joined, in whatever order their pictures come.
 - On a contact with no problem, a live supply only meets loads and inputs of its own voltage, and
   unconnected pins.
 - A stack is only judged if every file was read, and no picture that was read is left out. The check
@@ -126,6 +129,7 @@ Only tested:
 - The value of a voltage as it's usually written, such as `3.3V` or `3V3`, that other words aren't taken
   for voltages, and how a label is written in the report.
 - Which names of boards and connectors count as the same, and so which pictures are compared.
+- The wording of the line about separate stacks, which names it lists, and their order and spelling.
 - The pin table, the count of problems, that the report has no other lines, the messages for refused
   input, and the command line.
 
@@ -133,8 +137,9 @@ The tests draw generated stacks in all eight ways, with the marker on either sid
 characters and outlines. They damage those pictures, and expect each to be read or refused just as a
 separate, plain reader does it. Voltages are compared with a plain reader too, on generated ones and on
 every word of up to five characters from a small alphabet. Other tests put invisible characters,
-comments and outlines around names, put dashes among a label's words, and join files. A script runs
-stacks of 400,000 contacts and of 20,000 boards.
+comments and outlines around names, put dashes among a label's words, and join files. Boards are wired
+up at random and shuffled, and their whole report is compared with a slow search's. Scripts run stacks
+of 400,000 contacts and of 20,000 boards, and a chain of 20,000 boards in four orders.
 
 Checked at run time, where a bug would stop the program: a line's words are in order from the left, and
 a drawing is a rectangle that's two pins wide.

@@ -16,13 +16,13 @@ pub fn check(all: [Picture]) -> Report {
   claim succeeds == stack.fit_together(all)
   claim if succeeds {
     result.is_clean
-      == (groups.all_joined(all) and every a in all {
+      == (groups.all_joined(groups.links_of(all)) and every a in all {
         is_sound_group(stack.pictures_of(all, stack.connector_key(a)))
       })
   }
 
   // No board of a clean stack is cut off from the others, with nothing to compare it with them.
-  claim if succeeds and result.is_clean { groups.all_joined(all) }
+  claim if succeeds and result.is_clean { groups.all_joined(groups.links_of(all)) }
 
   // A clean stack never has two boards that declare different supply voltages for one contact.
   claim if succeeds and result.is_clean {
@@ -42,6 +42,13 @@ pub fn check(all: [Picture]) -> Report {
     }
   }
 
+  // Separate stacks always get their line, and boards that are all joined never do.
+  claim if succeeds and groups.are_separate(groups.links_of(all)) {
+    has_line(result.text, separate_stacks_line(groups.find(all)))
+  }
+
+  claim if groups.all_joined(groups.links_of(all)) { separate_stacks_line never called }
+
   joints = stack.assemble(all)
 
   // Without this step, whether the claim about clean stacks is proved depends on the search's luck.
@@ -55,7 +62,21 @@ pub fn check(all: [Picture]) -> Report {
     prove every pin in 0..joint.pin_count() { joint.contact(pin) == meeting(joint.pictures, pin) }
   }
 
-  of(joints, groups.find(all))
+  joined = groups.find(all)
+  prove if every joint in joints { is_sound(joint) } {
+    groups.all_joined(groups.links_of(all)) or groups.are_separate(groups.links_of(all))
+  } by {
+    spec links = groups.links_of(all)
+    prove every at, a in links {
+      any b in links { b.connector == a.connector and b.board != a.board }
+    } by {
+      stack.is_on_two_boards(all, stack.connector_key(all[at]))
+    }
+
+    groups.joined_or_separate(groups.links_of(all))
+  }
+
+  of(joints, joined)
 }
 
 spec fn supplies_agree(a: [Label], b: [Label]) -> Bool {
@@ -65,12 +86,16 @@ spec fn supplies_agree(a: [Label], b: [Label]) -> Bool {
 }
 
 fn of(joints: [Joint], joined: [Group]) -> Report {
+  proved require joints.size > 0 or joined.size <= 1
   claim result.is_clean == (joined.size <= 1 and every joint in joints { is_sound(joint) })
   claim every joint in joints { shows_problems(result.text, joint.pictures) }
+  claim if joined.size > 1 { has_line(result.text, separate_stacks_line(joined)) }
+  claim if joined.size <= 1 { separate_stacks_line never called }
 
   var text = "", count = 0
   for at, joint in joints {
     invariant every done in joints[..at] { shows_problems(text, done.pictures) }
+    invariant at == 0 or text.ends_with("\n")
 
     found = findings(joint)
     lines = problem_lines(joint, found)
@@ -103,7 +128,7 @@ fn separate_stacks_line(joined: [Group]) -> Text {
 }
 
 fn add_section(edit text: Text, name: Str, pins: Str, lines: [Text]) {
-  claim text.starts_with(old text)
+  claim text.starts_with(old text) and text.ends_with("\n")
   claim every line in lines { has_line(text, line) }
 
   text.add("Connector {name}\n{pins}\n")

@@ -171,3 +171,16 @@ proof fn group_fits(all: [Picture], key: Str) {
     if connector_key(last) == key { prove pictures_of(all, key) == group + [last] }
   }
 }
+
+// Two pictures of one connector are from different boards.
+pub proof fn is_on_two_boards(all: [Picture], key: Str) {
+  spec group = pictures_of(all, key)
+
+  require fit_together(all), group.size > 1
+
+  claim all.has(group[0]) and connector_key(group[0]) == key
+  claim all.has(group[1]) and connector_key(group[1]) == key
+  claim board_key(group[0]) != board_key(group[1])
+
+  group_fits(all, key)
+}
