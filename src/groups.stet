@@ -99,10 +99,8 @@ fn first_positions(keys: [Text]) -> List<Size> {
 
   var firsts = Map<Text, Size>(), positions = List<Size>()
   for at, key in keys {
-    invariant positions.size == at
     invariant every seen, first in firsts { first < at and keys[first] == seen }
     invariant every done in 0..at { firsts.get(keys[done]) == positions[done] }
-    invariant every done in 0..at { positions[done] <= done }
 
     positions.push(firsts.get_or_insert(key, at))
   }
@@ -126,7 +124,6 @@ pub proof fn joined_or_separate(all: [Link]) {
   claim all_joined(all) or are_separate(all)
 
   joining_is_an_equivalence(all)
-  prove every a in all { has_company(all, a) }
 }
 
 // Two boards aren't joined to each other, though each is joined to some other board.

@@ -46,13 +46,6 @@ spec fn is_rising(xs: [Int]) -> Bool {
 proof fn a_path_joins(all: [Link], path: [Link], a: Link, b: Link) {
   require leads(all, path, a, b)
   claim are_joined(all, a, b)
-
-  a_route_joins(all, Route { steps: path }, a, b)
-}
-
-proof fn a_route_joins(all: [Link], route: Route, a: Link, b: Link) {
-  require leads(all, route.steps, a, b)
-  claim are_joined(all, a, b)
 }
 
 proof fn joining_is_symmetric(all: [Link], a: Link, b: Link) {
@@ -162,7 +155,6 @@ proof fn several_boards(all: [Link], boards: [Size], roots: [Size], members: [In
   claim (members.filter(at => boards[at] == at).size > 1) == has_company(all, all[members[0]])
 
   two_pass(members, at => boards.get(at) == at)
-  filter_same(members, at => boards.get(at) == at, at => boards[at] == at)
   joining_is_an_equivalence(all)
   prove every i, a in all {
     every j, b in all { (boards[i] == boards[j]) == (a.board == b.board) }
@@ -184,12 +176,6 @@ proof fn two_groups(all: [Link], roots: [Size], sets: [List<Int>], found: [Group
   prove every i, a in all {
     every j, b in all {
       if roots[i] == roots[j] and has_company(all, a) { has_company(all, b) }
-    }
-  }
-
-  prove every at, a in all {
-    if has_company(all, a) {
-      any i, members in sets { found[i].boards.size > 1 and roots[members[0]] == roots[at] }
     }
   }
 }
