@@ -25,6 +25,8 @@ pub fn find(all: [Picture]) -> List<Group> {
   connectors = first_positions(links.map(link => link.connector))
   roots = number_sets(links, boards, connectors)
   sets = members_of_sets(roots)
+
+  // Only the first picture of a board or a connector adds its name.
   found = sets.map(members => Group {
     boards: members.filter(at => boards[at] == at).map(at => all[at].board),
     connectors: members.filter(at => connectors[at] == at).map(at => all[at].connector),
@@ -33,14 +35,15 @@ pub fn find(all: [Picture]) -> List<Group> {
   prove every i, members in sets {
     (found[i].boards.size > 1) == has_company(links, links[members[0]])
   } by {
-    several_boards(links, boards, roots, members)
+    a_set_has_two_boards(links, boards, roots, members)
   }
 
-  proof two_groups(links, roots, sets, found)
+  proof two_groups_are_separate(links, roots, sets, found)
   found.filter(group => group.boards.size > 1)
 }
 
-// Gives each link a number, which it shares with just those that it's joined to.
+// Gives each link a number, which it shares with just those that it's joined to. `boards` and
+// `connectors` say where each link's board and connector first appear.
 fn number_sets(all: [Link], boards: [Size], connectors: [Size]) -> List<Size> {
   proved require are_firsts(all.map(link => link.board), boards)
   proved require are_firsts(all.map(link => link.connector), connectors)

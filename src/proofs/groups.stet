@@ -141,20 +141,20 @@ proof fn a_filter_keeps_order(xs: [Int], passes: fn(Int) -> Bool) {
   if xs.size > 0 { a_filter_keeps_order(xs[..xs.size - 1], passes) }
 }
 
-proof fn two_pass<T: Exact>(xs: [T], passes: fn(T) -> Bool) {
+proof fn a_filter_keeps_two<T: Exact>(xs: [T], passes: fn(T) -> Bool) {
   claim (xs.filter(passes).size > 1) == any i, a in xs {
     any j, b in xs { i < j and passes(a) and passes(b) }
   }
 
-  if xs.size > 0 { two_pass(xs[..xs.size - 1], passes) }
+  if xs.size > 0 { a_filter_keeps_two(xs[..xs.size - 1], passes) }
 }
 
-proof fn several_boards(all: [Link], boards: [Size], roots: [Size], members: [Int]) {
+proof fn a_set_has_two_boards(all: [Link], boards: [Size], roots: [Size], members: [Int]) {
   require are_set_numbers(all, roots), are_firsts(all.map(link => link.board), boards)
   require is_one_set(roots, members)
   claim (members.filter(at => boards[at] == at).size > 1) == has_company(all, all[members[0]])
 
-  two_pass(members, at => boards.get(at) == at)
+  a_filter_keeps_two(members, at => boards.get(at) == at)
   joining_is_an_equivalence(all)
   prove every i, a in all {
     every j, b in all { (boards[i] == boards[j]) == (a.board == b.board) }
@@ -163,7 +163,7 @@ proof fn several_boards(all: [Link], boards: [Size], roots: [Size], members: [In
   prove every at in members { members.has(boards[at]) and boards[boards[at]] == boards[at] }
 }
 
-proof fn two_groups(all: [Link], roots: [Size], sets: [List<Int>], found: [Group]) {
+proof fn two_groups_are_separate(all: [Link], roots: [Size], sets: [List<Int>], found: [Group]) {
   require are_set_numbers(all, roots), found.size == sets.size
   require are_the_sets(roots, sets)
   require every i, members in sets {
@@ -172,7 +172,7 @@ proof fn two_groups(all: [Link], roots: [Size], sets: [List<Int>], found: [Group
 
   claim (found.filter(group => group.boards.size > 1).size > 1) == are_separate(all)
 
-  two_pass(found, group => group.boards.size > 1)
+  a_filter_keeps_two(found, group => group.boards.size > 1)
   prove every i, a in all {
     every j, b in all {
       if roots[i] == roots[j] and has_company(all, a) { has_company(all, b) }
