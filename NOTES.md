@@ -1,13 +1,7 @@
 # Notes
 
 ## Open questions about the spec
-- **What does the corner marker mark?** It's taken to be the same corner of the stack on every board, so marked pins always meet. If a team marks each footprint's own pin 1 instead, a mirrored footprint shows up as a picture that is the mirror image of the others. That is refused, since a wrong view looks just the same.
-- **Does every pin pass through the whole stack?** It's taken to, as on a stack-through header, so the order of the boards doesn't matter. A contact that is cut at one board can't be described.
-- **How close must two voltages be?** They must be equal. There are no ranges or tolerances, because the spec says that differently declared supply voltages are always reported.
-- **Should a picture also show a second landmark?** With one marker, some mistakes give a valid picture of another connector, and can hide a short. They are a marker in the diagonally opposite corner, a wrong view together with a mirrored marker, and a wrong view on two or four pins. With four pins it swaps pins 2 and 3. Only reading the table catches these.
-- **Should pins' names be checked?** They mean nothing today, apart from `GND` and `NC` alone. So `SDA` on `SCL` is clean, `-12V load 12V` is plus 12V, and `GND NC` is an unconnected pin called GND. A warning would catch these, but would also flag `TX` on `RX`.
-- **Should a comment that looks like a row be refused?** It's skipped today, so that a row can be commented out. But a pin called `#` that comes first on its line is skipped too, with its row. That's only noticed if the pin counts then differ.
-- **Should lines be followed, or refused where they could mislead?** They're skipped today. So leader lines that cross don't swap two labels, and in a sideways picture `---` above `5V` is a table's rule and not a sign.
+None.
 
 ## Rules that must always hold
 1. Redrawing a connector from the other side, or turning the picture, never changes which pins meet.
@@ -37,3 +31,13 @@
 - A connector of four pins has no long side. Seen from the top with the marker at the top left, pin 2 is to the right of it.
 - A comment's `#` has to be the first thing on its line, with a blank, an upright bar, a box-drawing character or nothing next. After an outline, it's a pin's name.
 - Files are UTF-8, and a byte-order mark at the start of any line is skipped, so they can be joined. Outside comments, a control character other than a tab is refused. In a comment, only a line break such as a lone CR is, since it would hide the lines after it.
+
+### Settled by the owner
+- The marker is one shared corner of the stack, and not each footprint's own pin 1. A mirror image is refused, since a wrong view looks just the same.
+- Every pin passes through every board that has its connector, so the order of the boards doesn't matter, and a contact that's cut at one board can't be described.
+- Voltages on a contact must be equal. There are no ranges or tolerances.
+- A picture has one marker, and no second landmark. README.md warns of the slips that this can't reveal.
+- Pins' names aren't compared between boards. They mean nothing, apart from `GND` and `NC` alone. So `SDA` on `SCL` is clean, `-12V load 12V` is plus 12V, and `GND NC` is an unconnected pin called GND.
+- A line that begins with `#` and a space is a comment, even if it looks like a row. So a row whose first pin is called `#` is skipped.
+- Leader lines aren't followed, so crossed ones don't swap two labels. A wide line above a voltage is a table's rule, and not a sign.
+- One run checks one stack, and look-alike names aren't guessed at. README.md gives the limit that follows.

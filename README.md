@@ -56,6 +56,12 @@ same connector name plug together, as these two do:
      o     o    o
     GND   NC    NC
 
+**One marker can't reveal every slip.** Each of these gives a valid picture with its labels on the wrong
+pins, which can hide a short. So check the view and the marker against the board, and read the table.
+- A wrong view on a connector of four pins, which swaps pins 2 and 3.
+- A marker in the diagonally opposite corner, or with two or four pins, in any wrong corner.
+- A wrong view together with a mirrored marker, since the two mirror images cancel out.
+
 In a sideways picture a label is read downward, and each of its words has to cover the column of
 exactly one pin. Use spaces there, and not tabs. A line that begins with `#` and a space is a comment.
 You can draw outlines and leader lines with `|`, box-drawing characters and runs such as `+--+`. They
