@@ -93,8 +93,8 @@ fn join(group: [Picture]) -> Joint {
   first = group[0]
   var by_board = Map<Text, Size>()
   for index, picture in group {
-    invariant every key, at in by_board { at < index and board_key(group[at]) == key }
-    invariant every at in 0..index { by_board.get(board_key(group[at])) == at }
+    invariant every key, at in by_board { at < index and unicode.name_key(group[at].board) == key }
+    invariant every at in 0..index { by_board.get(unicode.name_key(group[at].board)) == at }
 
     board = board_key(picture)
     if by_board.get(board) is some(earlier) {
@@ -136,7 +136,7 @@ spec fn all_fit(group: [Picture]) -> Bool {
 }
 
 spec fn fits(a: Picture, b: Picture) -> Bool {
-  board_key(a) != board_key(b)
+  unicode.name_key(a.board) != unicode.name_key(b.board)
     and a.pinout.pins.size == b.pinout.pins.size
     and a.pinout.marked_side == b.pinout.marked_side
 }
@@ -145,7 +145,7 @@ spec fn fits(a: Picture, b: Picture) -> Bool {
 spec fn is_true(misfit: Misfit) -> Bool {
   (a, b) = (misfit.picture, misfit.earlier)
   match misfit.cause {
-    :drawn_twice => board_key(a) == board_key(b)
+    :drawn_twice => unicode.name_key(a.board) == unicode.name_key(b.board)
     :other_size => a.pinout.pins.size != b.pinout.pins.size
     :mirrored => a.pinout.marked_side != b.pinout.marked_side
   }
