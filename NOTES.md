@@ -14,12 +14,15 @@ None.
 8. A voltage is read exactly, with its sign, or else it's refused.
 9. A stack is only called clean if every board is joined to every other, directly or through other boards.
 10. Boards that are all joined are never reported as separate stacks, whatever the order of the pictures and files.
+11. With a plan, a stack is only called clean if its connectors and their sizes are exactly the plan's, and no pin is off plan.
+12. A plan only adds problems. Every problem that's reported without it is still reported, word for word.
+13. Redrawing a picture from the other side, or turning it, never changes what's off plan.
 
 ## Other rules that a user would notice
 - The first refusal ends the run, and no table is printed. A file with no picture is refused.
 - Pictures of one connector are refused if their pin counts differ, or if two are from the same board. Pad a shorter header with NC.
 - A connector that only one board has counts as a problem, since its name may be misspelled. A board that's joined to no other is reported only in that way, and makes no group.
-- The line about separate stacks comes after the last connector's table and problems, and before an empty line and the count. Each group lists its boards, and then every connector that any of them has. Groups, boards and connectors are in the order in which the input first names them, and are spelled as they are there.
+- The line about separate stacks comes after the last connector's table and problems, and an empty line follows it. Each group lists its boards, and then every connector that any of them has. Groups, boards and connectors are in the order in which the input first names them, and are spelled as they are there.
 - Each picture has its own `board:`, `connector:` and `view:` lines, in any order, above its drawing.
 - Case doesn't matter in board and connector names, headings, roles or voltages. A pin is always a small `o`.
 - Invisible characters in a board's or a connector's name, such as a zero-width space, are left out.
@@ -31,13 +34,18 @@ None.
 - A connector of four pins has no long side. Seen from the top with the marker at the top left, pin 2 is to the right of it.
 - A comment's `#` has to be the first thing on its line, with a blank, an upright bar, a box-drawing character or nothing next. After an outline, it's a pin's name.
 - Files are UTF-8, and a byte-order mark at the start of any line is skipped, so they can be joined. Outside comments, a control character other than a tab is refused. In a comment, only a line break such as a lone CR is, since it would hide the lines after it.
+- A plan's headings, voltages, comments, empty lines and encoding follow the rules for pictures. But a plan has no outlines: a line of `-----` is refused, and in a row, `|` or `--` is a word like any other. A no-break space separates a row's words, as it does a label's.
+- The plan is read before the pictures, so its refusal comes first. A missing `pins:` is refused at the line that stands in its place, or at the `connector:` line if the section has no other.
+- A pin's name matches the plan's whatever its case, its invisible characters and the way that its accents are typed. A name in the plan that's wholly invisible is empty. Names are split at every comma, so a pin called `A,B` can't be planned.
+- A plan's line about the whole connector comes after any `meets nothing`, and before the pins' problems. An off-plan line comes after its contact's other problems, and hints come last. All of these spell the connector as its table does.
+- The lines about planned connectors that no board has come after the tables and anything about separate stacks, in the plan's order and spelling. One empty line follows them all, and then the count.
 
 ### Settled by the owner
 - The marker is one shared corner of the stack, and not each footprint's own pin 1. A mirror image is refused, since a wrong view looks just the same.
 - Every pin passes through every board that has its connector, so the order of the boards doesn't matter, and a contact that's cut at one board can't be described.
 - Voltages on a contact must be equal. There are no ranges or tolerances.
 - A picture has one marker, and no second landmark. README.md warns of the slips that this can't reveal.
-- Pins' names aren't compared between boards. They mean nothing, apart from `GND` and `NC` alone. So `SDA` on `SCL` is clean, `-12V load 12V` is plus 12V, and `GND NC` is an unconnected pin called GND.
+- Pins' names aren't compared between boards. They're only compared with a plan, and otherwise mean nothing, apart from `GND` and `NC` alone. So without a plan `SDA` on `SCL` is clean. `-12V load 12V` is plus 12V, and `GND NC` is an unconnected pin called GND.
 - A line that begins with `#` and a space is a comment, even if it looks like a row. So a row whose first pin is called `#` is skipped.
 - Leader lines aren't followed, so crossed ones don't swap two labels. A wide line above a voltage is a table's rule, and not a sign.
 - One run checks one stack, and look-alike names aren't guessed at. README.md gives the limit that follows.
