@@ -1,8 +1,8 @@
 // Splits a file into pictures. Each has a heading of three lines, and then a drawing.
-import unicode
 import ./drawings
+import ./headings
 import ./orientation { Pinout, View }
-import ./source { Line, Refusal }
+import ./source { Line, Refusal, TextLine }
 
 pub data Picture { board: Text, connector: Text, pinout: Pinout, file: Text, line: Int }
 
@@ -10,10 +10,7 @@ pub fn Picture.title(self) -> Text { "{@board}'s {@connector}" }
 
 type Field = board | connector | view
 
-fn field_of(line: Line) -> Field? {
-  (key, some(_)) = line.text.cut(':') else return none
-  Field.from_name(unicode.trim(key).lower_ascii())
-}
+fn field_of(line: Line) -> Field? { Field.from_name(try headings.keyword(line.text)) }
 
 pub fn read_all(file: Str, text: Str) -> List<Picture> {
   lines = source.lines(text)
@@ -46,7 +43,7 @@ fn read(file: Str, first: Line, heading: [Line], drawing: [Line]) -> Picture {
   Picture { board, connector, pinout, file, line: first.number }
 }
 
-// Returns what can be seen after the field's colon, with single spaces, or none if there's nothing.
+// Returns none if the field's line is missing, or has nothing after its colon.
 fn value(heading: [Line], field: Field) -> Text? {
   lines = heading.filter(line => field_of(line) == field)
   if lines.get(1) is some(second) {
@@ -54,15 +51,7 @@ fn value(heading: [Line], field: Field) -> Text? {
   }
 
   line = try lines.first()
-  seen = unicode.split_where(try line.text.cut(':').1, unicode.is_default_ignorable).join("")
-
-  // As part of the name, it would keep these pins from being compared with the other boards'.
-  if field == :connector and source.has_comment_or_outline(seen) {
-    fail line.refusal("a connector's name can't have a comment or an outline beside it")
-  }
-
-  words = unicode.words(seen)
-  if words.is_empty() { none } else { words.join(" ") }
+  headings.value(TextLine { number: line.number, text: line.text })
 }
 
 fn parse_view(word: Str) -> View? {

@@ -1,8 +1,13 @@
-// The lines and words of a file of pictures.
+// The lines of a file, and the words of a picture.
 import unicode
 
 // Says why a file can't be used, and which line to look at.
 pub data Refusal { line: Int, reason: Text }
+
+// A line as it's written, with any outlines.
+pub data TextLine { number: Int, text: Str }
+
+pub fn TextLine.refusal(self, reason: Str) -> Refusal { Refusal { line: @number, reason } }
 
 // A word covers the columns from `start` up to `end`, as a terminal or an editor shows them.
 // Strokes aren't words, but one that comes just before a word or is above it could be its sign.
@@ -24,31 +29,38 @@ pub data Line { number: Int, text: Str, words: List<Word>, first_tab: Int? }
 
 pub fn Line.refusal(self, reason: Str) -> Refusal { Refusal { line: @number, reason } }
 
-// Returns the lines that have words, apart from comments. Outlines and leader lines aren't words.
-pub fn lines(text: Str) -> List<Line> {
-  var found = List<Line>(), first_tab: Int? = none
-  var above = List<Stroke?>()  // The latest stroke in each column.
+// Returns the lines that aren't empty or comments.
+pub fn text_lines(text: Str) -> List<TextLine> {
+  var found = List<TextLine>()
   for index, saved in text.lines() {
     // A byte-order mark begins a file, and so may begin any line once files have been joined.
-    line = saved.trim_prefix("\u{feff}")
-    number = index + 1
-    (words, strokes) = split(line, number, above)
-    if is_comment(line, words) {
+    line = TextLine { number: index + 1, text: saved.trim_prefix("\u{feff}") }
+    if is_comment(line.text) {
       // An editor may show the rest as lines of their own, which would be skipped with the comment.
-      if line.chars.any(char => is_line_break(char)) {
-        fail Refusal {
-          line: number,
-          reason: "this comment has a line break other than LF or CR LF",
-        }
+      if line.text.chars.any(char => is_line_break(char)) {
+        fail line.refusal("this comment has a line break other than LF or CR LF")
       }
 
       continue
     }
 
-    if line.chars.any(char => char != '\t' and char.is_unsafe_to_print()) {
-      fail Refusal { line: number, reason: "this line has a control character" }
+    if line.text.chars.any(char => char != '\t' and char.is_unsafe_to_print()) {
+      fail line.refusal("this line has a control character")
     }
 
+    if not line.text.chars.all(char => char.is_space()) { found.push(line) }
+  }
+
+  found
+}
+
+// Returns the lines that have words, apart from comments. Outlines and leader lines aren't words.
+pub fn lines(text: Str) -> List<Line> {
+  var found = List<Line>(), first_tab: Int? = none
+  var above = List<Stroke?>()  // The latest stroke in each column.
+  for text_line in text_lines(text) {
+    (number, line) = (text_line.number, text_line.text)
+    (words, strokes) = split(line, number, above)
     if words.is_empty() and strokes.is_empty() { continue }
     for stroke in strokes {
       above.grow_to(stroke.end, none)
@@ -66,8 +78,10 @@ pub fn lines(text: Str) -> List<Line> {
 
 // A comment's # comes first and stands alone, so that a row isn't lost when its first pin is called
 // #RESET, or is called # and has an outline before it.
-fn is_comment(line: Str, words: [Word]) -> Bool {
-  words.first()?.text == "#" and unicode.trim(line).starts_with("#")
+fn is_comment(line: Str) -> Bool {
+  if not unicode.trim(line).starts_with("#") { return false }
+  (words, _) = split(line, 1, [])
+  words.first()?.text == "#"
 }
 
 pub fn has_comment_or_outline(text: Str) -> Bool {
