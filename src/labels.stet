@@ -67,7 +67,7 @@ fn only_voltage(words: [Str]) -> Volts {
 }
 
 // Reads 3.3V, or 3V3 as schematics write it.
-fn parse_volts(word: Str) -> Volts? {
+pub fn parse_volts(word: Str) -> Volts? {
   // A voltage never loses or gains a minus sign.
   claim if result is some(volts) and volts != 0 { (volts < 0) == word.starts_with("-") }
 
@@ -80,7 +80,7 @@ fn parse_volts(word: Str) -> Volts? {
   Volts.read(if fraction.is_empty() { "{number}" } else { "{number}.{fraction}" })
 }
 
-fn volts_text(volts: Volts) -> Text { "{volts.text().without_trailing_zeros()}V" }
+pub fn volts_text(volts: Volts) -> Text { "{volts.text().without_trailing_zeros()}V" }
 
 // Returns the label as it could be written in a picture.
 pub fn Label.written(self) -> Text {
