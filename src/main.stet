@@ -1,4 +1,4 @@
-// pinstack [FILE]...
+// pinstack [--plan FILE] [FILE]...
 //
 // Reads pictures of connectors from the files, or from standard input if there are none, and
 // reports which pins meet when the boards are stacked.
@@ -6,6 +6,7 @@ import cli
 import io
 import system
 import ./pictures { Picture }
+import ./plans { Plan }
 import ./report
 import ./source
 
@@ -22,25 +23,32 @@ import ./source
 // ROLE is supply, load, out, in or io.
 //
 // Exits with 0 if the stack is clean, 1 if it has problems, and 2 if the input is refused.
-data Options { files: List<cli.File> }
+data Options {
+  files: List<cli.File>,
+  plan: cli.File?,  // also check the boards against the pin plan in FILE
+}
 
-Options is cli.Cli { files as "FILE" }
+Options is cli.Cli { files as "FILE", plan as "--plan FILE" }
 
 // Input that can't be used, with the message for the user.
 type Refused { message: Text }
 
-fn read_pictures(file: cli.File?) -> List<Picture> {
+// Reads standard input if there's no file. `parse` is given the file's name and its text.
+fn read_input<T: Owned>(file: cli.File?, parse: fn(Str, Str) -> T fails source.Refusal) -> T {
   name: Text = if file is some(named) { "{named.text()}" } else { "stdin" }
   bytes = io.reader_or_stdin(file?.path()).read_all() catch e { fail Refused { message: "{e}" } }
   text = bytes.utf8() else fail Refused { message: "{name}: this isn't UTF-8 text" }
-  pictures.read_all(name, text) catch source.Refusal(refusal) {
+  parse(name, text) catch source.Refusal(refusal) {
     fail Refused { message: "{name}:{refusal.line}: {refusal.reason}" }
   }
 }
 
-fn check(files: [cli.File]) -> report.Report {
+fn read_pictures(file: cli.File?) -> List<Picture> { read_input(file, pictures.read_all) }
+fn read_plan(file: cli.File) -> Plan { read_input(file, (_, text) => plans.read(text)) }
+
+fn check(files: [cli.File], plan_file: cli.File?) -> report.Report {
   // A stack is only judged once every file has been read, and with all of their pictures.
-  claim before report.check(judged) {
+  claim before report.check(judged, _) {
     read_pictures never failed
       and (files.size > 0 or read_pictures called)
       and (every file in files {
@@ -53,10 +61,11 @@ fn check(files: [cli.File]) -> report.Report {
 
   claim if succeeds { last report.check returned verdict and verdict == result }
 
+  plan = if plan_file is some(file) { read_plan(file) } else { none }
   var all = List<Picture>()
   if files.is_empty() { all = read_pictures(none) }
   for file in files { all.append(read_pictures(file)) }
-  report.check(all) catch misfit {
+  report.check(all, plan) catch misfit {
     fail Refused { message: "{misfit.picture.file}:{misfit.picture.line}: {misfit.reason()}" }
   }
 }
@@ -66,11 +75,14 @@ fn report_error(exit_code: u8, message: Str) -> u8 {
   io.report(exit_code, "pinstack: {system.unquoted_line(message)}")
 }
 
-fn check_and_print(files: [cli.File]) -> u8 {
+fn check_and_print(files: [cli.File], plan_file: cli.File?) -> u8 {
   // 0 and 1 mean that the whole report was printed, and say whether the stack is clean.
   claim if result <= 1 {
-    any check(named) returned checked {
-      named == files and io.printed() == checked.text.bytes and (result == 0) == checked.is_clean
+    any check(named, named_plan) returned checked {
+      named == files
+        and named_plan == plan_file
+        and io.printed() == checked.text.bytes
+        and (result == 0) == checked.is_clean
     }
   }
 
@@ -78,7 +90,7 @@ fn check_and_print(files: [cli.File]) -> u8 {
   claim (result == 2) == (check failed _)
   claim if result == 2 { io.with_stdout never called }
 
-  checked = check(files) catch refused { return report_error(2, refused.message) }
+  checked = check(files, plan_file) catch refused { return report_error(2, refused.message) }
   io.with_stdout(print => print(checked.text)) catch e {
     return report_error(3, "the output is incomplete: {e}")
   }
@@ -87,6 +99,6 @@ fn check_and_print(files: [cli.File]) -> u8 {
 }
 
 fn main() -> u8 {
-  options = cli.read<Options>("pinstack") catch e { return cli.report(e) }
-  check_and_print(options.files)
+  options = cli.read<Options>("pinstack", reject_repeats: true) catch e { return cli.report(e) }
+  check_and_print(options.files, options.plan)
 }

@@ -404,3 +404,64 @@ test "separate stacks get no report if a picture is refused" with scenarios {
     )
   })
 }
+
+// Runs the tool on a plan in plan.txt, and pictures on standard input.
+fn run_with_plan(plan: Str, input: Str) -> CommandResult {
+  write_file("plan.txt", plan)
+  run_command("--plan plan.txt", input: input)
+}
+
+test "a connector that's unplanned, has another size or is missing is one problem" with scenarios {
+  plan = "connector: Rf\npins: 2\nconnector: h1\npins: 4\nconnector: Debug port\npins: 2\n"
+  input = picture("Power", "H1") + picture("OBC", "H1") + picture("OBC", "J9", "VCC load 5V")
+  stdout = """
+    Connector H1
+    Pin  Power        OBC
+      1  SDA io 3.3V  SDA io 3.3V
+      2  GND          GND
+
+    H1 has 2 pins, but the plan has 4
+
+    Connector J9
+    Pin  OBC
+    ! 1  VCC load 5V
+      2  GND
+
+    J9 meets nothing: only OBC has a connector of that name
+    J9 isn't in the plan
+    J9 pin 1: unsupplied input: OBC (VCC load 5V)
+
+    No board has the planned connector Rf
+    No board has the planned connector Debug port
+
+    6 problems found.
+
+    """
+  with_tool(() => {
+    expect run_with_plan(plan, input) == CommandResult { exit_code: 1, stdout }
+  })
+}
+
+test "a malformed plan is refused, with its file and line" with scenarios {
+  input = "board: Power\nconnector: H1\nview: top\n5V supply 5V  * o  GND\nGND  o o  GND\n\n"
+    + "board: OBC\nconnector: H1\nview: top\n5V load 5V  * o  GND\nGND  o o  GND\n\n"
+  with_tool(() => {
+    expect run_with_plan("connector: H1\npins: 4\n2-4 GND 0V\n# power\n1,3 5V 5V\n", input)
+      == refused("plan.txt:5: pin 3 is listed twice")
+    expect run_with_plan("connector: H1\npins: 4\n1 5V - 5V\n2-4 GND 0V\n", input)
+      == refused("plan.txt:3: expected pins, names and a voltage, as in `29-30,32 GND 0V required`")
+    expect run_with_plan("", input) == refused("plan.txt:1: there's no connector in this plan")
+  })
+}
+
+test "an unreadable plan is refused, and so is a second one" with scenarios {
+  with_tool(() => {
+    expect run_command("--plan x power radio") == refused("\"x\": no such file or folder")
+    write_file("binary", [0xff])
+    expect run_command("--plan binary power radio") == refused("binary: this isn't UTF-8 text")
+
+    write_file("plan", "connector: H1\npins: 6\n")
+    run = run_command(each("--plan plan --plan plan power radio", "--plan=plan power --plan=x"))
+    expect run.exit_code == 2 and run.stdout == "" and run.stderr.contains("--plan was given twice")
+  })
+}

@@ -16,6 +16,10 @@ pub data Section { connector: Text, pins: List<Frozen<Row>?> }
 // What's allowed on a pin. `names` is as it's written, with its commas.
 pub data Row { names: Text, keys: Set<Text>, volts: Volts, is_required: Bool }
 
+pub fn Plan.section_for(self, connector: Str) -> read Section? {
+  @sections.get(unicode.name_key(connector))
+}
+
 // Pins' names match as connectors' names do, which lose their invisible characters as they're read.
 pub fn pin_key(name: Str) -> Text { unicode.name_key(headings.visible(name)) }
 

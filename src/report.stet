@@ -5,6 +5,7 @@ import unicode
 import ./groups { Group }
 import ./labels { Label }
 import ./pictures { Picture }
+import ./plans { Plan }
 import ./problems { Problem }
 import ./stack { Joint }
 
@@ -12,9 +13,9 @@ pub data Report { text: Text, is_clean: Bool }
 
 data Finding { pin: Int, problem: Problem, culprits: List<Int> }
 
-pub fn check(all: [Picture]) -> Report {
+pub fn check(all: [Picture], plan: Plan? = none) -> Report {
   claim succeeds == stack.fit_together(all)
-  claim if succeeds {
+  claim if succeeds and plan is none {
     result.is_clean
       == (groups.all_joined(groups.links_of(all)) and every a in all {
         is_sound_group(stack.pictures_of(all, stack.connector_key(a)))
@@ -76,7 +77,7 @@ pub fn check(all: [Picture]) -> Report {
     groups.joined_or_separate(groups.links_of(all))
   }
 
-  of(joints, joined)
+  of(joints, joined, plan)
 }
 
 spec fn supplies_agree(a: [Label], b: [Label]) -> Bool {
@@ -85,9 +86,12 @@ spec fn supplies_agree(a: [Label], b: [Label]) -> Bool {
   }
 }
 
-fn of(joints: [Joint], joined: [Group]) -> Report {
+fn of(joints: [Joint], joined: [Group], plan: Plan?) -> Report {
   proved require joints.size > 0 or joined.size <= 1
-  claim result.is_clean == (joined.size <= 1 and every joint in joints { is_sound(joint) })
+  claim if plan is none {
+    result.is_clean == (joined.size <= 1 and every joint in joints { is_sound(joint) })
+  }
+
   claim every joint in joints { shows_problems(result.text, joint.pictures) }
   claim if joined.size > 1 { has_line(result.text, separate_stacks_line(joined)) }
   claim if joined.size <= 1 { separate_stacks_line never called }
@@ -98,7 +102,7 @@ fn of(joints: [Joint], joined: [Group]) -> Report {
     invariant at == 0 or text.ends_with("\n")
 
     found = findings(joint)
-    lines = problem_lines(joint, found)
+    lines = connector_lines(joint, plan) + found.map(finding => finding_line(joint, finding))
     add_section(edit text, joint.name(), pin_table(joint, found), lines)
 
     prove every finding in found {
@@ -115,6 +119,12 @@ fn of(joints: [Joint], joined: [Group]) -> Report {
     count += 1
   }
 
+  if plan is some(agreed) {
+    lines = missing_connector_lines(joints, agreed)
+    add_paragraph(edit text, lines)
+    count += lines.size
+  }
+
   text.add(
     "{if count == 0 { "No problems" } else { count.with_noun("problem", "problems") }} found.\n"
   )
@@ -127,11 +137,27 @@ fn separate_stacks_line(joined: [Group]) -> Text {
   "The boards form separate stacks: {listed.join("; ")}"
 }
 
+fn missing_connector_lines(joints: [Joint], plan: Plan) -> List<Text> {
+  drawn = Set.of(joints.map(joint => unicode.name_key(joint.name())))
+  var lines = List<Text>()
+  for key, section in plan.sections {
+    if not drawn.has(key) {
+      lines.push("No board has the planned connector {section.connector}")
+    }
+  }
+
+  lines
+}
+
 fn add_section(edit text: Text, name: Str, pins: Str, lines: [Text]) {
   claim text.starts_with(old text) and text.ends_with("\n")
   claim every line in lines { has_line(text, line) }
 
   text.add("Connector {name}\n{pins}\n")
+  add_paragraph(edit text, lines)
+}
+
+fn add_paragraph(edit text: Text, lines: [Text]) {
   for line in lines { text.add("{line}\n") }
 
   if not lines.is_empty() { text.add("\n") }
@@ -182,23 +208,23 @@ fn pin_table(joint: Joint, found: [Finding]) -> Text {
   unicode.format_table(rows, [:right])
 }
 
-fn problem_lines(joint: Joint, found: [Finding]) -> List<Text> {
-  claim result.size == found.size + if joint.pictures.size == 1 { 1 } else { 0 }
-
-  // The lines about pins are those of the findings, so none is about a problem that isn't there.
-  claim every at, finding in found {
-    result[result.size - found.size + at]
-      == line_for(joint.pictures, finding.pin, finding.problem, finding.culprits)
-  }
-
-  var lines = found.map(finding => finding_line(joint, finding))
+// Returns the problems of the connector as a whole.
+fn connector_lines(joint: Joint, plan: Plan?) -> List<Text> {
+  var lines = List<Text>()
 
   // If the name is misspelled, these pins were compared with nothing, so it mustn't pass.
   if joint.pictures is [only] {
-    lines.insert(0, "{joint.name()} meets nothing: only {only.board} has a connector of that name")
+    lines.push("{joint.name()} meets nothing: only {only.board} has a connector of that name")
   }
 
+  if plan is some(agreed) and disagreement(joint, agreed) is some(line) { lines.push(line) }
   lines
+}
+
+fn disagreement(joint: Joint, plan: Plan) -> Text? {
+  section = plan.section_for(joint.name()) else return "{joint.name()} isn't in the plan"
+  if section.pins.size == joint.pin_count() { return none }
+  "{joint.name()} has {joint.pin_count()} pins, but the plan has {section.pins.size}"
 }
 
 fn finding_line(joint: Joint, finding: Finding) -> Text {
