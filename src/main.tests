@@ -465,3 +465,155 @@ test "an unreadable plan is refused, and so is a second one" with scenarios {
     expect run.exit_code == 2 and run.stdout == "" and run.stderr.contains("--plan was given twice")
   })
 }
+
+const agreed_plan = """
+  # Agreed by all the teams
+  connector: H1
+  pins: 8
+
+  1 3V3,VDD 3V3
+  2,7-8 GND 0V required
+  3\tSDA\t3.3V
+  4\tSCL\t3.3V
+  """
+
+test "boards that follow the plan are clean, and the table shows the plan" with scenarios {
+  boards = """
+    board: OBC
+    connector: H1
+    view: top
+    3V3 supply 3V3  * o  GND
+        SDA io 3V3  o o  SCL io 3V3
+                NC  o o  NC
+               GND  o o  GND
+
+    board: Radio
+    connector: h1
+    view: underside
+           gnd  o *  vdd load 3.3V
+            NC  o o  Sda io 3V3
+      DEBUG nc  o o  NC
+    GND ground  o o  GND
+    """
+  stdout = """
+    Connector H1
+    Pin  Plan             OBC              Radio
+      1  3V3,VDD 3.3V     3V3 supply 3.3V  vdd load 3.3V
+      2  GND 0V required  GND              gnd
+      3  SDA 3.3V         SDA io 3.3V      Sda io 3.3V
+      4  SCL 3.3V         SCL io 3.3V      NC
+      5  spare            NC               NC
+      6  spare            NC               DEBUG nc
+      7  GND 0V required  GND              GND
+      8  GND 0V required  GND              GND
+
+    No problems found.
+
+    """
+  with_tool(() => {
+    write_file("plan.txt", agreed_plan)
+    write_file("boards.txt", boards)
+    expect run_command("--plan plan.txt boards.txt") == CommandResult { stdout }
+  })
+}
+
+test "swapped names, a used spare pin and a missing ground are off plan" with scenarios {
+  boards = """
+    board: OBC
+    connector: H1
+    view: top
+    3V3 supply 3V3  * o  GND
+        SDA io 3V3  o o  SCL io 3V3
+                NC  o o  NC
+               GND  o o  GND
+
+    board: Radio
+    connector: H1
+    view: top
+     GND   SDA   NC    GND
+           io          nc
+           3V3
+      o     o    o      o
+      *     o    o      o
+     VDD   SCL  GND    GND
+     load  io
+     3V3   3V3
+    """
+  stdout = """
+    Connector H1
+    Pin  Plan             OBC              Radio
+      1  3V3,VDD 3.3V     3V3 supply 3.3V  VDD load 3.3V
+      2  GND 0V required  GND              GND
+    ! 3  SDA 3.3V         SDA io 3.3V      SCL io 3.3V
+    ! 4  SCL 3.3V         SCL io 3.3V      SDA io 3.3V
+    ! 5  spare            NC               GND
+      6  spare            NC               NC
+      7  GND 0V required  GND              GND
+    ! 8  GND 0V required  GND              GND nc
+
+    H1 pin 3: off plan (SDA 3.3V): Radio (SCL io 3.3V)
+    H1 pin 4: off plan (SCL 3.3V): Radio (SDA io 3.3V)
+    H1 pin 5: off plan (spare): Radio (GND)
+    H1 pin 8: off plan (GND 0V required): Radio (GND nc)
+
+    4 problems found.
+
+    """
+  with_tool(() => {
+    expect run_with_plan(agreed_plan, boards) == CommandResult { exit_code: 1, stdout }
+  })
+}
+
+test "off plan comes after a contact's other problems, and lists only those boards" with scenarios {
+  plan = """
+    connector: H1
+    pins: 6
+    5 TX,RX 3V3
+    1 VBAT 7.40V REQUIRED
+    2 VEE -12V
+    3 5V 5V
+    6 GND 0V
+    """
+  boards = """
+    board: Power
+    connector: H1
+    view: top
+    VBAT supply 7.4V  * o  VEE supply 12V
+        5V supply 5V  o o  NC
+          TX out 3V3  o o  GND
+
+    board: Payload
+    connector: H1
+    view: top
+               NC  * o  VEE load 12V
+    5V supply 3V3  o o  EN in 3V3
+       TX out 3V3  o o  GND
+    """
+  stdout = """
+    Connector H1
+    Pin  Plan                Power             Payload
+    ! 1  VBAT 7.4V required  VBAT supply 7.4V  NC
+    ! 2  VEE -12V            VEE supply 12V    VEE load 12V
+    ! 3  5V 5V               5V supply 5V      5V supply 3.3V
+    ! 4  spare               NC                EN in 3.3V
+    ! 5  TX,RX 3.3V          TX out 3.3V       TX out 3.3V
+      6  GND 0V              GND               GND
+
+    H1 pin 1: off plan (VBAT 7.4V required): Payload (NC)
+    H1 pin 2: off plan (VEE -12V): Power (VEE supply 12V), Payload (VEE load 12V)
+    H1 pin 3: mismatched voltages: Power (5V supply 5V), Payload (5V supply 3.3V)
+    H1 pin 3: competing outputs: Power (5V supply 5V), Payload (5V supply 3.3V)
+    H1 pin 3: off plan (5V 5V): Payload (5V supply 3.3V)
+    H1 pin 4: unsupplied input: Payload (EN in 3.3V)
+    H1 pin 4: off plan (spare): Payload (EN in 3.3V)
+    H1 pin 5: competing outputs: Power (TX out 3.3V), Payload (TX out 3.3V)
+
+    8 problems found.
+
+    """
+  with_tool(() => {
+    write_file("plan.txt", plan)
+    write_file("boards.txt", boards)
+    expect run_command("boards.txt --plan plan.txt") == CommandResult { exit_code: 1, stdout }
+  })
+}

@@ -22,7 +22,7 @@ pub fn culprits(problem: Problem, contact: [Label]) -> List<Int> {
   }
 }
 
-fn voltage(role: Role) -> Volts? {
+pub fn voltage(role: Role) -> Volts? {
   match role {
     :supply(volts) | :load(volts) | :output(volts) | :input(volts) | :bus(volts) => volts
     :ground => 0

@@ -2,16 +2,18 @@
 part proofs/report
 
 import unicode
+import ./deviations
 import ./groups { Group }
 import ./labels { Label }
 import ./pictures { Picture }
-import ./plans { Plan }
+import ./plans { Plan, Row, Section }
 import ./problems { Problem }
 import ./stack { Joint }
 
 pub data Report { text: Text, is_clean: Bool }
 
-data Finding { pin: Int, problem: Problem, culprits: List<Int> }
+// One problem on one contact. `culprits` has the positions of the boards that are involved.
+data Finding { pin: Int, title: Text, culprits: List<Int> }
 
 pub fn check(all: [Picture], plan: Plan? = none) -> Report {
   claim succeeds == stack.fit_together(all)
@@ -101,12 +103,13 @@ fn of(joints: [Joint], joined: [Group], plan: Plan?) -> Report {
     invariant every done in joints[..at] { shows_problems(text, done.pictures) }
     invariant at == 0 or text.ends_with("\n")
 
-    found = findings(joint)
+    section = matching_section(joint, plan)
+    found = findings(joint, section)
     lines = connector_lines(joint, plan) + found.map(finding => finding_line(joint, finding))
-    add_section(edit text, joint.name(), pin_table(joint, found), lines)
+    add_section(edit text, joint.name(), pin_table(joint, section, found), lines)
 
     prove every finding in found {
-      has_line(text, line_for(joint.pictures, finding.pin, finding.problem, finding.culprits))
+      has_line(text, line_for(joint.pictures, finding.pin, finding.title, finding.culprits))
     }
 
     prove every pin in 0..joint.pin_count() { joint.contact(pin) == meeting(joint.pictures, pin) }
@@ -169,17 +172,21 @@ spec fn is_sound(joint: Joint) -> Bool {
   }
 }
 
-fn findings(joint: Joint) -> List<Finding> {
+// Returns the section that the joint's pins are compared with. One of another size isn't lined up.
+fn matching_section(joint: Joint, plan: Plan?) -> read Section? {
+  section = try (try plan).section_for(joint.name())
+  if section.pins.size == joint.pin_count() { section } else { none }
+}
+
+fn findings(joint: Joint, section: read Section?) -> List<Finding> {
   claim every finding in result {
-    0 <= finding.pin < joint.pin_count()
-      and problems.has(joint.contact(finding.pin), finding.problem)
-      and finding.culprits == problems.involved(joint.contact(finding.pin), finding.problem)
+    0 <= finding.pin < joint.pin_count() and is_real(finding, joint.contact(finding.pin), section)
   }
 
   claim every pin in 0..joint.pin_count() {
     every problem: Problem {
       if problems.has(joint.contact(pin), problem) {
-        any finding in result { finding.pin == pin and finding.problem == problem }
+        any finding in result { finding.pin == pin and finding.title == problem.text }
       }
     }
   }
@@ -189,20 +196,42 @@ fn findings(joint: Joint) -> List<Finding> {
     contact = joint.contact(pin)
     for problem in Problem.all {
       culprits = problems.culprits(problem, contact)
-      if not culprits.is_empty() { found.push(Finding { pin, problem, culprits }) }
+      if not culprits.is_empty() { found.push(Finding { pin, title: problem.text, culprits }) }
+    }
+
+    if section is some(planned) {
+      culprits = deviations.culprits(contact, planned.pins[pin])
+      if not culprits.is_empty() {
+        found.push(Finding { pin, title: off_plan_title(planned.pins[pin]), culprits })
+      }
     }
   }
 
   found
 }
 
-fn pin_table(joint: Joint, found: [Finding]) -> Text {
+spec fn is_real(finding: Finding, contact: [Label], section: read Section?) -> Bool {
+  section is not none or any problem: Problem {
+    problems.has(contact, problem)
+      and finding.title == problem.text
+      and finding.culprits == problems.involved(contact, problem)
+  }
+}
+
+fn off_plan_title(planned: Frozen<Row>?) -> Text { "off plan ({plans.written(planned)})" }
+
+fn pin_table(joint: Joint, section: read Section?, found: [Finding]) -> Text {
   flagged = Set.of(found.map(finding => finding.pin))
   var rows = List<List<Text>>()
   rows.push(["Pin"] + joint.pictures.map(picture => picture.board))
   for pin in 0..joint.pin_count() {
     number = "{if flagged.has(pin) { "! " } else { "" }}{pin + 1}"
     rows.push([number] + joint.contact(pin).map(label => label.written()))
+  }
+
+  if section is some(planned) {
+    rows[0].insert(1, "Plan")
+    for pin, row in planned.pins { rows[pin + 1].insert(1, plans.written(row)) }
   }
 
   unicode.format_table(rows, [:right])
@@ -228,14 +257,14 @@ fn disagreement(joint: Joint, plan: Plan) -> Text? {
 }
 
 fn finding_line(joint: Joint, finding: Finding) -> Text {
-  claim result == line_for(joint.pictures, finding.pin, finding.problem, finding.culprits)
+  claim result == line_for(joint.pictures, finding.pin, finding.title, finding.culprits)
 
   pins = finding.culprits.map(at => {
     picture = joint.pictures[at]
     "{picture.board} ({picture.pinout.pins[finding.pin].written()})"
   })
 
-  "{joint.name()} pin {finding.pin + 1}: {finding.problem.text}: {pins.join(", ")}"
+  "{joint.name()} pin {finding.pin + 1}: {finding.title}: {pins.join(", ")}"
 }
 
 // The connector that these pictures show is on at least two boards, and has no problem.
@@ -252,7 +281,7 @@ spec fn shows_problems(text: [u8], group: [Picture]) -> Bool {
       if problems.has(meeting(group, pin), problem) {
         has_line(
           text,
-          line_for(group, pin, problem, problems.involved(meeting(group, pin), problem)),
+          line_for(group, pin, problem.text, problems.involved(meeting(group, pin), problem)),
         )
       }
     }
@@ -271,13 +300,13 @@ spec fn label_on(picture: Picture, pin: Int) -> Label {
 }
 
 // Such as `H1 pin 4: mismatched voltages: Power (5V supply 5V), Radio (VCC load 3.3V)`.
-spec fn line_for(group: [Picture], pin: Int, problem: Problem, culprits: [Int]) -> [u8] {
+spec fn line_for(group: [Picture], pin: Int, title: [u8], culprits: [Int]) -> [u8] {
   first = group.first() else return []
   first.connector.bytes
     + " pin ".bytes
     + signed_decimal(pin + 1)
     + ": ".bytes
-    + problem.text.bytes
+    + title
     + ": ".bytes
     + mentions(group, pin, culprits).join(", ")
 }
@@ -301,7 +330,7 @@ pub proof fn a_supply_mismatch_is_printed(all: [Picture], a: Picture, b: Picture
 
   spec group = stack.pictures_of(all, stack.connector_key(a))
   spec culprits = problems.involved(meeting(group, pin), :voltage_mismatch)
-  spec line = line_for(group, pin, :voltage_mismatch, culprits)
+  spec line = line_for(group, pin, Problem.voltage_mismatch.text, culprits)
   claim if check(all) returns report { has_line(report.text, line) }
   claim line.starts_with(
     group[0].connector.bytes
@@ -317,7 +346,7 @@ pub proof fn a_supply_mismatch_is_printed(all: [Picture], a: Picture, b: Picture
     problems.both_sides_are_involved(meeting(group, pin), i, j)
 
     // Both are involved, so the line names both.
-    a_culprit_is_named(group, pin, culprits, i)
-    a_culprit_is_named(group, pin, culprits, j)
+    a_culprit_is_named(group, pin, Problem.voltage_mismatch.text, culprits, i)
+    a_culprit_is_named(group, pin, Problem.voltage_mismatch.text, culprits, j)
   }
 }

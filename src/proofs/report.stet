@@ -1,9 +1,9 @@
 // Lemmas that help to prove the report's claims.
 part of report
 
-proof fn a_culprit_is_named(group: [Picture], pin: Int, culprits: [Int], at: Int) {
+proof fn a_culprit_is_named(group: [Picture], pin: Int, title: [u8], culprits: [Int], at: Int) {
   require 0 <= at < group.size, culprits.has(at)
-  claim line_for(group, pin, :voltage_mismatch, culprits).contains(mention(group[at], pin))
+  claim line_for(group, pin, title, culprits).contains(mention(group[at], pin))
 }
 
 spec fn all_supplies_agree(group: [Picture]) -> Bool {

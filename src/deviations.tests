@@ -1,0 +1,37 @@
+// Takes a plan's row for pin 1, or nothing for a spare pin, and a board's label.
+fn is_off(row: Str, label: Str) -> Bool {
+  section = plans.read("connector: H1\npins: 2\n{row}").sections.values()[0]
+  is_off_plan(labels.parse(label.words().list()), section.pins[0])
+}
+
+test "a spare pin is only for nc" {
+  expect not is_off("", each("NC", "DEBUG nc"))
+  expect is_off("", each("GND", "NC ground", "EN in 0V", "V supply 5V"))
+}
+
+test "a connected pin needs an allowed name and the voltage, whatever its role" {
+  row = each("1 TX,RX 3V3", "1 TX,RX 3V3 required")
+  role = each("supply", "load", "out", "in", "io")
+  expect not is_off(row, "{each("TX", "RX")} {role} 3.30V")
+  expect is_off(row, "{each("T", "TXD", "TX,RX")} {role} 3.3V")
+  expect is_off(row, "TX {role} {each("3.300001V", "-3.3V", "0V")}")
+}
+
+test "ground is 0V, and its name counts too" {
+  expect not is_off("1 GND 0V required", each("GND", "gnd ground", "GND in 0V"))
+  expect is_off("1 GND 0V", "AGND ground")
+  expect is_off("1 GND 5V", "GND")
+}
+
+test "nc is off plan just where the pin is required, whatever its name" {
+  label = each("NC", "GND nc", "OTHER nc")
+  expect not is_off("1 GND,NC 0V", label)
+  expect is_off("1 GND,NC 0V required", label)
+}
+
+test "names match whatever their case, invisible characters and the typing of their accents" {
+  names = ["Câble", "CA\u{302}BLE", "\u{200b}câ\u{ad}ble", "Ca\u{200d}\u{302}ble"]
+  planned = each(names)
+  expect not is_off("1 X,{planned} 5V", "{each(names)} io 5V")
+  expect is_off("1 X,{planned} 5V", "Cable io 5V")
+}
