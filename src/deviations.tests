@@ -35,3 +35,18 @@ test "names match whatever their case, invisible characters and the typing of th
   expect not is_off("1 X,{planned} 5V", "{each(names)} io 5V")
   expect is_off("1 X,{planned} 5V", "Cable io 5V")
 }
+
+test "a picture only matches backward if it has off-plan pins, and would have none that way" {
+  section = plans.read("connector: H1\npins: 4\n1,4 GND 0V\n2 A 0V\n").sections.values()[0]
+  (names, expected) = each(
+    ("GND NC A GND", true),
+    ("NC NC A NC", true),
+    ("GND A NC GND", false),
+    ("GND NC NC GND", false),  // It matches either way.
+    ("GND NC A B", false),
+    ("A GND GND NC", false),  // Its rows are swapped.
+  )
+  pins = names.words()
+    .map(name => Label { name, role: if name == "NC" { :unconnected } else { :ground } })
+  expect only_matches_backward(pins, section) == expected
+}

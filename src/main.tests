@@ -617,3 +617,57 @@ test "off plan comes after a contact's other problems, and lists only those boar
     expect run_command("boards.txt --plan plan.txt") == CommandResult { exit_code: 1, stdout }
   })
 }
+
+test "a board that only matches the plan backward gets a hint, which isn't counted" with scenarios {
+  plan = """
+    connector: H1
+    pins: 6
+    1 SDA 3V3
+    2 SCL 3V3
+    3-4 GND 0V required
+    5 CANH 3V3
+    6 CANL 3V3
+    """
+  boards = """
+    board: OBC
+    connector: H1
+    view: top
+     SDA io 3V3  * o  SCL io 3V3
+            GND  o o  GND
+    CANH io 3V3  o o  CANL io 3V3
+
+    board: Camera
+    connector: H1
+    view: underside
+    SCL io 3V3  o o  SDA io 3V3
+           GND  o o  GND
+            NC  * o  NC
+
+    board: ADCS
+    connector: H1
+    view: top
+            NC  * o  NC
+           GND  o o  GND
+    SDA io 3V3  o o  SCL io 3V3
+    """
+  stdout = """
+    Connector H1
+    Pin  Plan             OBC           Camera       ADCS
+      1  SDA 3.3V         SDA io 3.3V   NC           NC
+      2  SCL 3.3V         SCL io 3.3V   NC           NC
+      3  GND 0V required  GND           GND          GND
+      4  GND 0V required  GND           GND          GND
+    ! 5  CANH 3.3V        CANH io 3.3V  SCL io 3.3V  SDA io 3.3V
+    ! 6  CANL 3.3V        CANL io 3.3V  SDA io 3.3V  SCL io 3.3V
+
+    H1 pin 5: off plan (CANH 3.3V): Camera (SCL io 3.3V), ADCS (SDA io 3.3V)
+    H1 pin 6: off plan (CANL 3.3V): Camera (SDA io 3.3V), ADCS (SCL io 3.3V)
+    H1: Camera matches the plan backward, so check its marker
+
+    2 problems found.
+
+    """
+  with_tool(() => {
+    expect run_with_plan(plan, boards) == CommandResult { exit_code: 1, stdout }
+  })
+}

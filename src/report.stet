@@ -106,7 +106,8 @@ fn of(joints: [Joint], joined: [Group], plan: Plan?) -> Report {
     section = matching_section(joint, plan)
     found = findings(joint, section)
     lines = connector_lines(joint, plan) + found.map(finding => finding_line(joint, finding))
-    add_section(edit text, joint.name(), pin_table(joint, section, found), lines)
+    hints = if section is some(planned) { marker_hints(joint, planned) } else { [] }
+    add_section(edit text, joint.name(), pin_table(joint, section, found), lines + hints)
 
     prove every finding in found {
       has_line(text, line_for(joint.pictures, finding.pin, finding.title, finding.culprits))
@@ -254,6 +255,18 @@ fn disagreement(joint: Joint, plan: Plan) -> Text? {
   section = plan.section_for(joint.name()) else return "{joint.name()} isn't in the plan"
   if section.pins.size == joint.pin_count() { return none }
   "{joint.name()} has {joint.pin_count()} pins, but the plan has {section.pins.size}"
+}
+
+// These help to explain the problems, and aren't counted among them.
+fn marker_hints(joint: Joint, section: Section) -> List<Text> {
+  var hints = List<Text>()
+  for picture in joint.pictures {
+    if deviations.only_matches_backward(picture.pinout.pins, section) {
+      hints.push("{joint.name()}: {picture.board} matches the plan backward, so check its marker")
+    }
+  }
+
+  hints
 }
 
 fn finding_line(joint: Joint, finding: Finding) -> Text {
