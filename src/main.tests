@@ -671,3 +671,153 @@ test "a board that only matches the plan backward gets a hint, which isn't count
     expect run_with_plan(plan, boards) == CommandResult { exit_code: 1, stdout }
   })
 }
+
+test "a plan finds a name that two boards misspell alike, and compares no other size"
+    with scenarios {
+  plan = """
+    connector: H1
+    pins: 2
+    1 5V 5V
+    2 GND 0V
+
+    connector: H2
+    pins: 4
+    1 SDA 3V3
+    2 GND 0V
+    """
+  boards = """
+    board: Power
+    connector: H1
+    view: top
+    5V supply 5V  * o  GND
+
+    board: OBC
+    connector: H1
+    view: top
+    5V load 5V  * o  GND
+
+    board: OBC
+    connector: H2
+    view: top
+    SCL io 3V3  * o  GND
+
+    board: Radio
+    connector: H2
+    view: top
+    SDA io 3V3  * o  GND
+
+    board: Radio
+    connector: HI
+    view: top
+    12V load 12V  * o  GND
+
+    board: Battery
+    connector: HI
+    view: top
+    12V supply 12V  * o  GND
+    """
+  stdout = """
+    Connector H1
+    Pin  Plan    Power         OBC
+      1  5V 5V   5V supply 5V  5V load 5V
+      2  GND 0V  GND           GND
+
+    Connector H2
+    Pin  OBC          Radio
+      1  SCL io 3.3V  SDA io 3.3V
+      2  GND          GND
+
+    H2 has 2 pins, but the plan has 4
+
+    Connector HI
+    Pin  Radio         Battery
+      1  12V load 12V  12V supply 12V
+      2  GND           GND
+
+    HI isn't in the plan
+
+    2 problems found.
+
+    """
+  with_tool(() => {
+    expect run_with_plan(plan, boards) == CommandResult { exit_code: 1, stdout }
+  })
+}
+
+test "missing connectors come after separate stacks, in the plan's order and spelling"
+    with scenarios {
+  plan = """
+    connector: Rf
+    pins: 2
+
+    connector: h1
+    pins: 2
+    2 GND 0V
+
+    Connector: Debug port
+    Pins: 1000
+    1-1000 GND 0V required
+
+    connector: H2
+    pins: 2
+    """
+  boards = """
+    board: Power
+    connector: H1
+    view: top
+    NC  * o  GND
+
+    board: OBC
+    connector: H1
+    view: top
+    NC  * o  GND
+
+    board: Battery
+    connector: H2
+    view: top
+    NC  * o  GND
+
+    board: Radio
+    connector: H2
+    view: top
+    NC  * o  GND
+
+    board: Radio
+    connector: J9
+    view: top
+    VCC load 5V  * o  GND
+    """
+  stdout = """
+    Connector H1
+    Pin  Plan    Power  OBC
+      1  spare   NC     NC
+      2  GND 0V  GND    GND
+
+    Connector H2
+    Pin  Plan   Battery  Radio
+      1  spare  NC       NC
+    ! 2  spare  GND      GND
+
+    H2 pin 2: off plan (spare): Battery (GND), Radio (GND)
+
+    Connector J9
+    Pin  Radio
+    ! 1  VCC load 5V
+      2  GND
+
+    J9 meets nothing: only Radio has a connector of that name
+    J9 isn't in the plan
+    J9 pin 1: unsupplied input: Radio (VCC load 5V)
+
+    The boards form separate stacks: Power, OBC (on H1); Battery, Radio (on H2, J9)
+
+    No board has the planned connector Rf
+    No board has the planned connector Debug port
+
+    7 problems found.
+
+    """
+  with_tool(() => {
+    expect run_with_plan(plan, boards) == CommandResult { exit_code: 1, stdout }
+  })
+}

@@ -3,6 +3,7 @@
 import tasks
 import ./pictures
 import ./plain_reader
+import ./plans
 import ./report
 import ./sketches { Header, Sketch, draw, draw_all, label_of }
 import ./source
@@ -24,6 +25,26 @@ test "however the boards are drawn, the same pins meet" (
 
   plain = boards.map(it => Sketch { ..it, is_underside: false, turns: 0, has_labels_aside: true })
   expect report.check(all) == report.check(pictures.read_all("f", draw_all(plain, header)))
+}
+
+test "however the boards are drawn, the same pins are off plan" (
+  header: Header,
+  first: Sketch,
+  others: List<Sketch>,
+) {
+  boards = [first] + others.first_items(3)
+
+  // The plan allows the first board's names, and leaves the last pin spare.
+  var text = "connector: H1\npins: {2 * header.pairs}\n"
+  for pin in 0..2 * header.pairs - 1 {
+    required = if pin % 3 == 0 { "required" } else { "" }
+    text.add("{pin + 1} {label_of(first, 0, pin).name} 0V {required}\n")
+  }
+
+  plan = plans.read(text)
+  plain = boards.map(it => Sketch { ..it, is_underside: false, turns: 0, has_labels_aside: true })
+  expect report.check(pictures.read_all("f", draw_all(boards, header)), plan)
+    == report.check(pictures.read_all("f", draw_all(plain, header)), plan)
 }
 
 test "a board whose marker is on the other side is refused, wherever it's drawn" (
