@@ -1,12 +1,17 @@
 // Which pins are off plan.
-import ./labels { Label }
+import ./labels { Label, Volts }
 import ./plans { Row, Section }
 import ./problems
 
 // Returns the positions of the contact's pins that are off plan. A spare contact has no row.
 pub fn culprits(contact: [Label], planned: Frozen<Row>?) -> List<Int> {
+  claim result == involved(contact, planned)
+  claim result.is_empty() == every label in contact { obeys(label, planned) }
+
   var found = List<Int>()
   for at, label in contact {
+    invariant found == range_list(0, at).filter(done => is_involved(contact, planned, done))
+
     if is_off_plan(label, planned) { found.push(at) }
   }
 
@@ -16,11 +21,15 @@ pub fn culprits(contact: [Label], planned: Frozen<Row>?) -> List<Int> {
 // A marker in the diagonally opposite corner numbers a picture's pins backward.
 pub fn only_matches_backward(pins: [Label], section: Section) -> Bool {
   require pins.size == section.pins.size
+  claim result == (not follows(pins, section) and follows(pins.reversed(), section))
 
   not matches(pins, section) and matches(pins.reversed(), section)
 }
 
 fn matches(pins: [Label], section: Section) -> Bool {
+  require pins.size == section.pins.size
+  claim result == follows(pins, section)
+
   for pin, label in pins {
     if is_off_plan(label, section.pins[pin]) { return false }
   }
@@ -29,7 +38,56 @@ fn matches(pins: [Label], section: Section) -> Bool {
 }
 
 fn is_off_plan(label: Label, planned: Frozen<Row>?) -> Bool {
+  claim result == not obeys(label, planned)
+
   row = planned else return label.role is not :unconnected
   volts = problems.voltage(label.role) else return row.is_required
-  volts != row.volts or not row.keys.has(plans.pin_key(label.name))
+  volts != row.volts or not row.has_name(label.name)
+}
+
+// The rule again, as what a pin may be. It shares only `pin_key` with the code above.
+pub spec fn obeys(label: Label, planned: Frozen<Row>?) -> Bool {
+  match label.role {
+    :supply(volts) | :load(volts) | :output(volts) | :input(volts) | :bus(volts) =>
+      allows(planned, label.name, volts)
+    :ground => allows(planned, label.name, 0)
+    :unconnected => not (planned is some(row) and row.is_required)
+  }
+}
+
+spec fn allows(planned: Frozen<Row>?, name: Str, volts: Volts) -> Bool {
+  planned is some(row)
+    and row.volts == volts
+    and any allowed in row.names { plans.pin_key(allowed) == plans.pin_key(name) }
+}
+
+// The positions of the pins that are off plan, in order.
+pub spec fn involved(contact: [Label], planned: Frozen<Row>?) -> [Int] {
+  range_list(0, contact.size).filter(at => is_involved(contact, planned, at))
+}
+
+spec fn is_involved(contact: [Label], planned: Frozen<Row>?, at: Int) -> Bool {
+  contact.get(at) is some(label) and not obeys(label, planned)
+}
+
+// These are as many pins as the section has, and none is off plan.
+pub spec fn follows(pins: [Label], section: Section) -> Bool {
+  pins.size == section.pins.size and every pin, label in pins { obeys(label, section.pins[pin]) }
+}
+
+// Whatever the rule is, a contact that passes mustn't join two signals where one name was agreed,
+// as with SDA on SCL.
+pub proof fn signals_are_not_crossed(contact: [Label], planned: Frozen<Row>?, a: Label, b: Label) {
+  require culprits(contact, planned).is_empty(), contact.has(a), contact.has(b)
+  require a.role is not :unconnected, b.role is not :unconnected
+  claim planned is some(row)
+    and if row.names.size == 1 { plans.pin_key(a.name) == plans.pin_key(b.name) }
+}
+
+// Nor may it leave a board without a ground that's required, or put a live supply there.
+pub proof fn a_required_ground_is_there(contact: [Label], row: Frozen<Row>, label: Label) {
+  require culprits(contact, row).is_empty(), contact.has(label)
+  require row.is_required, row.volts == 0
+  claim label.role is not :unconnected
+  claim if label.role is :supply(volts) | :load(volts) { volts == 0 }
 }

@@ -7,16 +7,42 @@ import ./source { Refusal, TextLine }
 const max_pins = 1000
 
 // The sections are in the plan's order, each under the key of its connector's name.
-pub data Plan { sections: Map<Text, Section> }
+pub type Plan { pub readonly sections: Map<Text, Section> }
+  claim every key, section in @sections { key == unicode.name_key(section.connector) }
 
 // One connector, with the row for each of its pins. A spare pin has none. The rows are shared,
 // since one short line can plan a thousand pins.
 pub data Section { connector: Text, pins: List<Frozen<Row>?> }
 
-// What's allowed on a pin. `names` is as it's written, with its commas.
-pub data Row { names: Text, keys: Set<Text>, volts: Volts, is_required: Bool }
+// What's allowed on a pin. The names are as they're written, and `keys` is for looking them up.
+pub type Row {
+  pub readonly names: List<Text>,
+  keys: Set<Text>,
+  pub readonly volts: Volts,
+  pub readonly is_required: Bool,
+}
+  claim every name in @names { @keys.has(pin_key(name)) }
+  claim every key in @keys {
+    any name in @names { pin_key(name) == key }
+  }
+
+pub fn Row.has_name(self, name: Str) -> Bool {
+  claim result == any allowed in @names { pin_key(allowed) == pin_key(name) }
+
+  @keys.has(pin_key(name))
+}
 
 pub fn Plan.section_for(self, connector: Str) -> read Section? {
+  claim if result is some(found) {
+    unicode.name_key(found.connector) == unicode.name_key(connector)
+  }
+
+  claim every _, section in @sections {
+    if unicode.name_key(section.connector) == unicode.name_key(connector) {
+      identical(result, some(section))
+    }
+  }
+
   @sections.get(unicode.name_key(connector))
 }
 
@@ -83,9 +109,9 @@ fn read_row(line: TextLine) -> (Str, Frozen<Row>) {
     fail line.refusal("expected pins, names and a voltage, as in `29-30,32 GND 0V required`")
   }
 
-  names = words[1]
-  keys = Set.of(names.split(',').map(name => pin_key(name)))
-  if keys.has("") { fail line.refusal("`{names}` has an empty name") }
+  names = words[1].split(',').map(name => "{name}")
+  keys = Set.of(names.map(name => pin_key(name)))
+  if keys.has("") { fail line.refusal("`{words[1]}` has an empty name") }
 
   volts = labels.parse_volts(words[2])
     else fail line.refusal("can't read this row: {labels.BadLabel.bad_voltage.advice}")
@@ -109,5 +135,6 @@ fn read_pin(line: TextLine, word: Str, count: Int) -> Int {
 // Returns what the plan says of a pin, as the report shows it.
 pub fn written(planned: Frozen<Row>?) -> Text {
   row = planned else return "spare"
-  "{row.names} {labels.volts_text(row.volts)}{if row.is_required { " required" } else { "" }}"
+  required = if row.is_required { " required" } else { "" }
+  "{row.names.join(",")} {labels.volts_text(row.volts)}{required}"
 }
