@@ -1,12 +1,14 @@
 // Which pins are off plan.
 import ./labels { Label, Volts }
-import ./plans { Row, Section }
+import ./pictures { Picture }
+import ./plans { Plan, Row, Section }
 import ./problems
+import ./stack { connector_key, pictures_of }
 
 // Returns the positions of the contact's pins that are off plan. A spare contact has no row.
 pub fn culprits(contact: [Label], planned: Frozen<Row>?) -> List<Int> {
   claim result == involved(contact, planned)
-  claim result.is_empty() == every label in contact { obeys(label, planned) }
+  claim result.is_empty() == not has(contact, planned)
 
   var found = List<Int>()
   for at, label in contact {
@@ -47,6 +49,7 @@ fn is_off_plan(label: Label, planned: Frozen<Row>?) -> Bool {
 
 // The rule again, as what a pin may be. It shares only `pin_key` with the code above.
 pub spec fn obeys(label: Label, planned: Frozen<Row>?) -> Bool {
+  opaque
   match label.role {
     :supply(volts) | :load(volts) | :output(volts) | :input(volts) | :bus(volts) =>
       allows(planned, label.name, volts)
@@ -61,6 +64,10 @@ spec fn allows(planned: Frozen<Row>?, name: Str, volts: Volts) -> Bool {
     and any allowed in row.names { plans.pin_key(allowed) == plans.pin_key(name) }
 }
 
+pub spec fn has(contact: [Label], planned: Frozen<Row>?) -> Bool {
+  any label in contact { not obeys(label, planned) }
+}
+
 // The positions of the pins that are off plan, in order.
 pub spec fn involved(contact: [Label], planned: Frozen<Row>?) -> [Int] {
   range_list(0, contact.size).filter(at => is_involved(contact, planned, at))
@@ -73,6 +80,27 @@ spec fn is_involved(contact: [Label], planned: Frozen<Row>?, at: Int) -> Bool {
 // These are as many pins as the section has, and none is off plan.
 pub spec fn follows(pins: [Label], section: Section) -> Bool {
   pins.size == section.pins.size and every pin, label in pins { obeys(label, section.pins[pin]) }
+}
+
+// The connectors and their sizes are exactly the plan's, and no pin is off plan.
+pub spec fn is_as_planned(all: [Picture], plan: Plan) -> Bool {
+  (every a in all { is_planned(pictures_of(all, connector_key(a)), plan) })
+    and every key, _ in plan.sections { is_drawn(key, all) }
+}
+
+// The plan has the connector that these pictures show, and they all follow it.
+pub spec fn is_planned(group: [Picture], plan: Plan) -> Bool {
+  group.size > 0
+    and plan.sections.get(connector_key(group[0])) is some(section)
+    and all_follow(group, section)
+}
+
+pub spec fn all_follow(group: [Picture], section: Section) -> Bool {
+  every picture in group { follows(picture.pinout.pins, section) }
+}
+
+pub spec fn is_drawn(key: Str, all: [Picture]) -> Bool {
+  any picture in all { connector_key(picture) == key }
 }
 
 // Whatever the rule is, a contact that passes mustn't join two signals where one name was agreed,

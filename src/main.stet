@@ -59,6 +59,15 @@ fn check(files: [cli.File], plan_file: cli.File?) -> report.Report {
       }
   }
 
+  // It's judged by the plan that was named, and by none if none was.
+  claim before report.check(_, used) {
+    if plan_file is some(file) {
+      any read_plan(named) returned found { named == file and identical(used, some(found)) }
+    } else {
+      used is none
+    }
+  }
+
   claim if succeeds { last report.check returned verdict and verdict == result }
 
   plan = if plan_file is some(file) { read_plan(file) } else { none }

@@ -32,20 +32,6 @@ pub fn Row.has_name(self, name: Str) -> Bool {
   @keys.has(pin_key(name))
 }
 
-pub fn Plan.section_for(self, connector: Str) -> read Section? {
-  claim if result is some(found) {
-    unicode.name_key(found.connector) == unicode.name_key(connector)
-  }
-
-  claim every _, section in @sections {
-    if unicode.name_key(section.connector) == unicode.name_key(connector) {
-      identical(result, some(section))
-    }
-  }
-
-  @sections.get(unicode.name_key(connector))
-}
-
 // Pins' names match as connectors' names do, which lose their invisible characters as they're read.
 pub fn pin_key(name: Str) -> Text { unicode.name_key(headings.visible(name)) }
 

@@ -17,11 +17,13 @@ data Finding { pin: Int, title: Text, culprits: List<Int> }
 
 pub fn check(all: [Picture], plan: Plan? = none) -> Report {
   claim succeeds == stack.fit_together(all)
-  claim if succeeds and plan is none {
+  claim if succeeds {
     result.is_clean
-      == (groups.all_joined(groups.links_of(all)) and every a in all {
-        is_sound_group(stack.pictures_of(all, stack.connector_key(a)))
-      })
+      == (groups.all_joined(groups.links_of(all))
+        and (every a in all {
+          is_sound_group(stack.pictures_of(all, stack.connector_key(a)))
+        })
+        and if plan is some(agreed) { deviations.is_as_planned(all, agreed) })
   }
 
   // No board of a clean stack is cut off from the others, with nothing to compare it with them.
@@ -38,10 +40,27 @@ pub fn check(all: [Picture], plan: Plan? = none) -> Report {
     }
   }
 
-  // Each problem has its own line in the text, whatever else is wrong with the stack.
+  // Each problem has its own line in the text, whatever else is wrong with the stack. These lines
+  // don't depend on the plan, so a plan only adds to them.
   claim if succeeds {
     every a in all {
       shows_problems(result.text, stack.pictures_of(all, stack.connector_key(a)))
+    }
+  }
+
+  // So has each way in which the boards differ from the plan.
+  claim if succeeds and plan is some(agreed) {
+    every a in all {
+      shows_deviations(result.text, stack.pictures_of(all, stack.connector_key(a)), agreed)
+    }
+  }
+
+  // With no picture, this line would have no break before it. But a run always has a picture.
+  claim if succeeds and plan is some(agreed) {
+    every key, section in agreed.sections {
+      all.is_empty()
+        or deviations.is_drawn(key, all)
+        or has_line(result.text, missing_line(section))
     }
   }
 
@@ -53,6 +72,8 @@ pub fn check(all: [Picture], plan: Plan? = none) -> Report {
   claim if groups.all_joined(groups.links_of(all)) { separate_stacks_line never called }
 
   joints = stack.assemble(all)
+  prove are_joints_of(joints, all)
+  proof joints_or_pictures(all, joints, plan)
 
   // Without this step, whether the claim about clean stacks is proved depends on the search's luck.
   prove every joint in joints {
@@ -79,7 +100,13 @@ pub fn check(all: [Picture], plan: Plan? = none) -> Report {
     groups.joined_or_separate(groups.links_of(all))
   }
 
-  of(joints, joined, plan)
+  prove (every joint in joints { is_sound(joint) }) == every a in all {
+    is_sound_group(stack.pictures_of(all, stack.connector_key(a)))
+  }
+
+  report = of(joints, joined, plan)
+  proof each_connector_is_shown(report.text, all, joints, plan)
+  report
 }
 
 spec fn supplies_agree(a: [Label], b: [Label]) -> Bool {
@@ -90,34 +117,31 @@ spec fn supplies_agree(a: [Label], b: [Label]) -> Bool {
 
 fn of(joints: [Joint], joined: [Group], plan: Plan?) -> Report {
   proved require joints.size > 0 or joined.size <= 1
-  claim if plan is none {
-    result.is_clean == (joined.size <= 1 and every joint in joints { is_sound(joint) })
-  }
-
-  claim every joint in joints { shows_problems(result.text, joint.pictures) }
+  claim result.is_clean == (joined.size <= 1 and all_pass(joints, plan))
+  claim every joint in joints { shows_all(result.text, joint.pictures, plan) }
   claim if joined.size > 1 { has_line(result.text, separate_stacks_line(joined)) }
   claim if joined.size <= 1 { separate_stacks_line never called }
+  claim if plan is some(agreed) {
+    every key, section in agreed.sections {
+      joints.is_empty() or has_joint(key, joints) or has_line(result.text, missing_line(section))
+    }
+  }
 
   var text = "", count = 0
   for at, joint in joints {
-    invariant every done in joints[..at] { shows_problems(text, done.pictures) }
+    invariant every done in joints[..at] { shows_all(text, done.pictures, plan) }
     invariant at == 0 or text.ends_with("\n")
+    invariant (count == 0) == every done in joints[..at] { passes(done, plan) }
+    invariant count >= 0
 
-    section = matching_section(joint, plan)
-    found = findings(joint, section)
-    lines = connector_lines(joint, plan) + found.map(finding => finding_line(joint, finding))
-    hints = if section is some(planned) { marker_hints(joint, planned) } else { [] }
-    add_section(edit text, joint.name(), pin_table(joint, section, found), lines + hints)
-
-    prove every finding in found {
-      has_line(text, line_for(joint.pictures, finding.pin, finding.title, finding.culprits))
+    spec before = text
+    count += add_joint(edit text, joint, plan)
+    prove every done in joints[..at] { shows_all(text, done.pictures, plan) } by {
+      more_text_shows_as_much(before, text, done.pictures, plan)
     }
-
-    prove every pin in 0..joint.pin_count() { joint.contact(pin) == meeting(joint.pictures, pin) }
-    prove shows_problems(text, joint.pictures)
-    count += lines.size
   }
 
+  spec tables = text
   if joined.size > 1 {
     text.add("{separate_stacks_line(joined)}\n\n")
     count += 1
@@ -133,7 +157,44 @@ fn of(joints: [Joint], joined: [Group], plan: Plan?) -> Report {
     "{if count == 0 { "No problems" } else { count.with_noun("problem", "problems") }} found.\n"
   )
 
+  prove every joint in joints { shows_all(text, joint.pictures, plan) } by {
+    more_text_shows_as_much(tables, text, joint.pictures, plan)
+  }
+
   Report { text, is_clean: count == 0 }
+}
+
+// Adds one connector's table, problems and hints, and returns how many problems it has.
+fn add_joint(edit text: Text, joint: Joint, plan: Plan?) -> Size {
+  claim text.starts_with(old text) and text.ends_with("\n")
+  claim shows_all(text, joint.pictures, plan)
+  claim (result == 0) == passes(joint, plan)
+
+  section = matching_section(joint, plan)
+  found = findings(joint, section)
+  lines = problem_lines(joint, plan, found)
+  hints = if section is some(planned) { marker_hints(joint, planned) } else { [] }
+  add_section(edit text, joint.name(), pin_table(joint, section, found), lines + hints)
+
+  prove every line in lines { has_line(text, line) }
+  prove every at, finding in found {
+    has_line(text, line_for(joint.pictures, finding.pin, finding.title, finding.culprits))
+  } by {
+    prove lines[lines.size - found.size + at]
+      == line_for(joint.pictures, finding.pin, finding.title, finding.culprits)
+  }
+
+  prove every pin in 0..joint.pin_count() { joint.contact(pin) == meeting(joint.pictures, pin) }
+  prove shows_problems(text, joint.pictures)
+  prove if plan is some(agreed) { shows_deviations(text, joint.pictures, agreed) }
+  prove shows_all(text, joint.pictures, plan) by { unfold shows_all(text, joint.pictures, plan) 1 }
+  proof no_findings_means_no_problems(joint, section, found)
+  prove if plan is some(agreed) {
+    deviations.is_planned(joint.pictures, agreed)
+      == (section is some(planned) and deviations.all_follow(joint.pictures, planned))
+  }
+
+  lines.size
 }
 
 fn separate_stacks_line(joined: [Group]) -> Text {
@@ -142,15 +203,24 @@ fn separate_stacks_line(joined: [Group]) -> Text {
 }
 
 fn missing_connector_lines(joints: [Joint], plan: Plan) -> List<Text> {
-  drawn = Set.of(joints.map(joint => unicode.name_key(joint.name())))
+  claim result.is_empty() == every key, _ in plan.sections { has_joint(key, joints) }
+  claim every key, section in plan.sections {
+    has_joint(key, joints) or result.has(missing_line(section))
+  }
+
+  drawn = Set.of(joints.map(joint => stack.connector_key(joint.pictures[0])))
+  prove every key, _ in plan.sections { drawn.has(key) == has_joint(key, joints) }
+
   var lines = List<Text>()
   for key, section in plan.sections {
-    if not drawn.has(key) {
-      lines.push("No board has the planned connector {section.connector}")
-    }
+    if not drawn.has(key) { lines.push(missing_line(section)) }
   }
 
   lines
+}
+
+fn missing_line(section: Section) -> Text {
+  "No board has the planned connector {section.connector}"
 }
 
 fn add_section(edit text: Text, name: Str, pins: Str, lines: [Text]) {
@@ -162,6 +232,11 @@ fn add_section(edit text: Text, name: Str, pins: Str, lines: [Text]) {
 }
 
 fn add_paragraph(edit text: Text, lines: [Text]) {
+  claim text.starts_with(old text)
+  claim if (old text).ends_with("\n") {
+    text.ends_with("\n") and every line in lines { has_line(text, line) }
+  }
+
   for line in lines { text.add("{line}\n") }
 
   if not lines.is_empty() { text.add("\n") }
@@ -175,48 +250,67 @@ spec fn is_sound(joint: Joint) -> Bool {
 
 // Returns the section that the joint's pins are compared with. One of another size isn't lined up.
 fn matching_section(joint: Joint, plan: Plan?) -> read Section? {
-  section = try (try plan).section_for(joint.name())
+  section = try (try plan).sections.get(stack.connector_key(joint.pictures[0]))
   if section.pins.size == joint.pin_count() { section } else { none }
 }
 
 fn findings(joint: Joint, section: read Section?) -> List<Finding> {
+  proved require if section is some(planned) { planned.pins.size == joint.pin_count() }
   claim every finding in result {
     0 <= finding.pin < joint.pin_count() and is_real(finding, joint.contact(finding.pin), section)
   }
 
-  claim every pin in 0..joint.pin_count() {
-    every problem: Problem {
-      if problems.has(joint.contact(pin), problem) {
-        any finding in result { finding.pin == pin and finding.title == problem.text }
-      }
-    }
-  }
+  claim every pin in 0..joint.pin_count() { lists_all(result, pin, joint.contact(pin), section) }
 
   var found = List<Finding>()
   for pin in 0..joint.pin_count() {
-    contact = joint.contact(pin)
-    for problem in Problem.all {
-      culprits = problems.culprits(problem, contact)
-      if not culprits.is_empty() { found.push(Finding { pin, title: problem.text, culprits }) }
+    invariant every done in 0..pin { lists_all(found, done, joint.contact(done), section) }
+
+    found.append(findings_on(pin, joint.contact(pin), section))
+  }
+
+  found
+}
+
+fn findings_on(pin: Int, contact: [Label], section: read Section?) -> List<Finding> {
+  proved require if section is some(planned) { 0 <= pin < planned.pins.size }
+  claim every finding in result { finding.pin == pin and is_real(finding, contact, section) }
+  claim lists_all(result, pin, contact, section)
+
+  var found = List<Finding>()
+  for at, problem in Problem.all {
+    invariant every done in Problem.all[..at] {
+      if problems.has(contact, done) {
+        lists(found, pin, done.text, problems.involved(contact, done))
+      }
     }
 
-    if section is some(planned) {
-      culprits = deviations.culprits(contact, planned.pins[pin])
-      if not culprits.is_empty() {
-        found.push(Finding { pin, title: off_plan_title(planned.pins[pin]), culprits })
-      }
+    culprits = problems.culprits(problem, contact)
+    if not culprits.is_empty() { found.push(Finding { pin, title: problem.text, culprits }) }
+  }
+
+  if section is some(planned) {
+    culprits = deviations.culprits(contact, planned.pins[pin])
+    if not culprits.is_empty() {
+      found.push(Finding { pin, title: off_plan_title(planned.pins[pin]), culprits })
     }
   }
 
   found
 }
 
+// The finding is about a problem that's there, and has just the boards that are involved.
 spec fn is_real(finding: Finding, contact: [Label], section: read Section?) -> Bool {
-  section is not none or any problem: Problem {
+  (any problem: Problem {
     problems.has(contact, problem)
       and finding.title == problem.text
       and finding.culprits == problems.involved(contact, problem)
-  }
+  })
+    or (section is some(planned)
+      and planned.pins.get(finding.pin) is some(row)
+      and deviations.has(contact, row)
+      and finding.title == off_plan_title(row)
+      and finding.culprits == deviations.involved(contact, row))
 }
 
 fn off_plan_title(planned: Frozen<Row>?) -> Text { "off plan ({plans.written(planned)})" }
@@ -238,23 +332,52 @@ fn pin_table(joint: Joint, section: read Section?, found: [Finding]) -> Text {
   unicode.format_table(rows, [:right])
 }
 
-// Returns the problems of the connector as a whole.
-fn connector_lines(joint: Joint, plan: Plan?) -> List<Text> {
+// The problems of the connector as a whole come before those of its pins.
+fn problem_lines(joint: Joint, plan: Plan?, found: [Finding]) -> List<Text> {
+  claim result.size
+    == found.size
+      + (if joint.pictures.size == 1 { 1 } else { 0 })
+      + if plan is not none and matching_section(joint, plan) is none { 1 } else { 0 }
+
+  // The lines about pins are those of the findings, so none is about a problem that isn't there.
+  claim every at, finding in found {
+    result[result.size - found.size + at]
+      == line_for(joint.pictures, finding.pin, finding.title, finding.culprits)
+  }
+
+  claim if joint.pictures is [only] { result.has(meets_nothing_line(only)) }
+  claim if plan is some(agreed) and disagreement(joint.pictures[0], agreed) is some(line) {
+    result.has(line)
+  }
+
   var lines = List<Text>()
 
   // If the name is misspelled, these pins were compared with nothing, so it mustn't pass.
-  if joint.pictures is [only] {
-    lines.push("{joint.name()} meets nothing: only {only.board} has a connector of that name")
+  if joint.pictures is [only] { lines.push(meets_nothing_line(only)) }
+  if plan is some(agreed) and disagreement(joint.pictures[0], agreed) is some(line) {
+    lines.push(line)
   }
 
-  if plan is some(agreed) and disagreement(joint, agreed) is some(line) { lines.push(line) }
-  lines
+  lines + found.map(finding => finding_line(joint, finding))
 }
 
-fn disagreement(joint: Joint, plan: Plan) -> Text? {
-  section = plan.section_for(joint.name()) else return "{joint.name()} isn't in the plan"
-  if section.pins.size == joint.pin_count() { return none }
-  "{joint.name()} has {joint.pin_count()} pins, but the plan has {section.pins.size}"
+fn meets_nothing_line(only: Picture) -> Text {
+  "{only.connector} meets nothing: only {only.board} has a connector of that name"
+}
+
+fn disagreement(picture: Picture, plan: Plan) -> Text? {
+  claim match plan.sections.get(stack.connector_key(picture)) {
+    none => result is some(line) and line.bytes == unplanned_line(picture.connector)
+    some(section) if section.pins.size == picture.pinout.pins.size => result is none
+    some(section) => result is some(line)
+      and line.bytes
+        == other_size_line(picture.connector, picture.pinout.pins.size, section.pins.size)
+  }
+
+  (name, size) = (picture.connector, picture.pinout.pins.size)
+  section = plan.sections.get(stack.connector_key(picture)) else return "{name} isn't in the plan"
+  if section.pins.size == size { return none }
+  "{name} has {size} pins, but the plan has {section.pins.size}"
 }
 
 // These help to explain the problems, and aren't counted among them.
@@ -289,16 +412,50 @@ spec fn is_sound_group(group: [Picture]) -> Bool {
 
 // The text has a line for each problem on the connector that these pictures show.
 spec fn shows_problems(text: [u8], group: [Picture]) -> Bool {
-  group.size > 0 and every pin in 0..group[0].pinout.pins.size {
-    every problem: Problem {
-      if problems.has(meeting(group, pin), problem) {
-        has_line(
-          text,
-          line_for(group, pin, problem.text, problems.involved(meeting(group, pin), problem)),
-        )
+  group.size > 0
+    and (if group is [only] { has_line(text, meets_nothing_line(only)) })
+    and every pin in 0..group[0].pinout.pins.size {
+      every problem: Problem {
+        if problems.has(meeting(group, pin), problem) {
+          has_line(
+            text,
+            line_for(group, pin, problem.text, problems.involved(meeting(group, pin), problem)),
+          )
+        }
       }
     }
+}
+
+// The text says that the connector isn't in the plan or has another size, or else it has a line for
+// each contact that has pins off plan.
+spec fn shows_deviations(text: [u8], group: [Picture], plan: Plan) -> Bool {
+  opaque
+  first = group.first() else return false
+  (name, size) = (first.connector.bytes, first.pinout.pins.size)
+  section =
+    plan.sections.get(stack.connector_key(first)) else return has_line(text, unplanned_line(name))
+  if section.pins.size != size {
+    return has_line(text, other_size_line(name, size, section.pins.size))
   }
+
+  every pin, row in section.pins {
+    if deviations.has(meeting(group, pin), row) {
+      has_line(
+        text,
+        line_for(group, pin, off_plan_title(row), deviations.involved(meeting(group, pin), row)),
+      )
+    }
+  }
+}
+
+spec fn unplanned_line(name: [u8]) -> [u8] { name + " isn't in the plan".bytes }
+
+spec fn other_size_line(name: [u8], size: Int, planned: Int) -> [u8] {
+  name
+    + " has ".bytes
+    + signed_decimal(size)
+    + " pins, but the plan has ".bytes
+    + signed_decimal(planned)
 }
 
 spec fn has_line(text: [u8], line: [u8]) -> Bool { text.contains("\n".bytes + line + "\n".bytes) }
@@ -334,7 +491,13 @@ spec fn mention(picture: Picture, pin: Int) -> [u8] {
 
 // Whatever the rules are, two supply voltages on one contact are printed as a mismatch, on a line
 // that has the pin's number, both boards and both labels.
-pub proof fn a_supply_mismatch_is_printed(all: [Picture], a: Picture, b: Picture, pin: Int) {
+pub proof fn a_supply_mismatch_is_printed(
+  all: [Picture],
+  plan: Plan?,
+  a: Picture,
+  b: Picture,
+  pin: Int,
+) {
   require all.has(a), all.has(b), stack.connector_key(a) == stack.connector_key(b)
   require stack.fit_together(all), 0 <= pin < a.pinout.pins.size, pin < b.pinout.pins.size
   require a.pinout.pins[pin].role is :supply(x) | :load(x)
@@ -344,7 +507,7 @@ pub proof fn a_supply_mismatch_is_printed(all: [Picture], a: Picture, b: Picture
   spec group = stack.pictures_of(all, stack.connector_key(a))
   spec culprits = problems.involved(meeting(group, pin), :voltage_mismatch)
   spec line = line_for(group, pin, Problem.voltage_mismatch.text, culprits)
-  claim if check(all) returns report { has_line(report.text, line) }
+  claim if check(all, plan) returns report { has_line(report.text, line) }
   claim line.starts_with(
     group[0].connector.bytes
       + " pin ".bytes

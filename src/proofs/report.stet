@@ -22,3 +22,158 @@ proof fn a_sound_joint_agrees(joint: Joint) {
       and every at, picture in joint.pictures { joint.contact(pin)[at] == picture.pinout.pins[pin] }
   }
 }
+
+spec fn passes(joint: Joint, plan: Plan?) -> Bool {
+  opaque
+  is_sound(joint) and if plan is some(agreed) { deviations.is_planned(joint.pictures, agreed) }
+}
+
+spec fn has_joint(key: Str, joints: [Joint]) -> Bool {
+  any joint in joints { stack.connector_key(joint.pictures[0]) == key }
+}
+
+spec fn shows_all(text: [u8], group: [Picture], plan: Plan?) -> Bool {
+  opaque
+  shows_problems(text, group) and if plan is some(agreed) { shows_deviations(text, group, agreed) }
+}
+
+proof fn each_connector_is_shown(text: [u8], all: [Picture], joints: [Joint], plan: Plan?) {
+  require every joint in joints { shows_all(text, joint.pictures, plan) }
+  require are_joints_of(joints, all)
+
+  claim every a in all {
+    shows_problems(text, stack.pictures_of(all, stack.connector_key(a)))
+  }
+
+  claim if plan is some(agreed) {
+    every a in all {
+      shows_deviations(text, stack.pictures_of(all, stack.connector_key(a)), agreed)
+    }
+  }
+
+  prove every joint in joints {
+    shows_problems(text, joint.pictures)
+      and if plan is some(agreed) { shows_deviations(text, joint.pictures, agreed) }
+  } by {
+    unfold shows_all(text, joint.pictures, plan) 1
+  }
+}
+
+proof fn more_text_shows_as_much(before: [u8], text: [u8], group: [Picture], plan: Plan?) {
+  require text.starts_with(before), shows_all(before, group, plan)
+  claim shows_all(text, group, plan)
+}
+
+// Every problem on the contact has a finding.
+spec fn lists_all(found: [Finding], pin: Int, contact: [Label], section: read Section?) -> Bool {
+  (every problem: Problem {
+    if problems.has(contact, problem) {
+      lists(found, pin, problem.text, problems.involved(contact, problem))
+    }
+  })
+    and if section is some(planned) and planned.pins.get(pin) is some(row) {
+      if deviations.has(contact, row) {
+        lists(found, pin, off_plan_title(row), deviations.involved(contact, row))
+      }
+    }
+}
+
+spec fn lists(found: [Finding], pin: Int, title: Str, culprits: [Int]) -> Bool {
+  any finding in found {
+    finding.pin == pin and finding.title == title and finding.culprits == culprits
+  }
+}
+
+proof fn no_findings_means_no_problems(joint: Joint, section: read Section?, found: [Finding]) {
+  require if section is some(planned) { planned.pins.size == joint.pin_count() }
+  require every finding in found {
+    0 <= finding.pin < joint.pin_count() and is_real(finding, joint.contact(finding.pin), section)
+  }
+
+  require every pin in 0..joint.pin_count() { lists_all(found, pin, joint.contact(pin), section) }
+  claim found.is_empty()
+    == ((every pin in 0..joint.pin_count() {
+      every problem: Problem { not problems.has(joint.contact(pin), problem) }
+    }) and if section is some(planned) { deviations.all_follow(joint.pictures, planned) })
+
+  if section is some(planned) { contacts_or_pictures(joint, planned) }
+  if found.first() is some(first) { prove is_real(first, joint.contact(first.pin), section) }
+}
+
+// Looking for off-plan pins a contact at a time finds the same as looking a picture at a time.
+proof fn contacts_or_pictures(joint: Joint, section: Section) {
+  require section.pins.size == joint.pin_count()
+  claim deviations.all_follow(joint.pictures, section) == every pin in 0..joint.pin_count() {
+    not deviations.has(joint.contact(pin), section.pins[pin])
+  }
+
+  prove every pin in 0..joint.pin_count() {
+    every at, picture in joint.pictures { joint.contact(pin)[at] == picture.pinout.pins[pin] }
+  }
+
+  if every pin in 0..joint.pin_count() {
+    not deviations.has(joint.contact(pin), section.pins[pin])
+  } {
+    prove every at, picture in joint.pictures {
+      deviations.follows(picture.pinout.pins, section)
+    } by {
+      prove picture.pinout.pins.size == section.pins.size
+      prove every pin, label in picture.pinout.pins {
+        deviations.obeys(label, section.pins[pin])
+      } by {
+        prove not deviations.has(joint.contact(pin), section.pins[pin])
+        prove joint.contact(pin)[at] == label
+      }
+    }
+  }
+}
+
+// The joints are as planned just when the pictures that they were made from are.
+proof fn joints_or_pictures(all: [Picture], joints: [Joint], plan: Plan?) {
+  require are_joints_of(joints, all)
+  claim all_pass(joints, plan)
+    == ((every joint in joints { is_sound(joint) })
+      and if plan is some(agreed) { deviations.is_as_planned(all, agreed) })
+  claim if plan is some(agreed) {
+    every key, _ in agreed.sections { has_joint(key, joints) == deviations.is_drawn(key, all) }
+  }
+
+  claim joints.is_empty() == all.is_empty()
+
+  prove every joint in joints {
+    passes(joint, plan)
+      == (is_sound(joint)
+        and if plan is some(agreed) { deviations.is_planned(joint.pictures, agreed) })
+  } by {
+    unfold passes(joint, plan) 1
+  }
+
+  if plan is some(agreed) {
+    prove (every joint in joints { deviations.is_planned(joint.pictures, agreed) })
+      == every a in all {
+        deviations.is_planned(stack.pictures_of(all, stack.connector_key(a)), agreed)
+      }
+
+    prove every key, _ in agreed.sections {
+      has_joint(key, joints) == deviations.is_drawn(key, all)
+    }
+  }
+}
+
+spec fn are_joints_of(joints: [Joint], all: [Picture]) -> Bool {
+  (every joint in joints {
+    joint.pictures == stack.pictures_of(all, stack.connector_key(joint.pictures[0]))
+  })
+    and every a in all {
+      any joint in joints {
+        joint.pictures == stack.pictures_of(all, stack.connector_key(a))
+      }
+    }
+}
+
+spec fn all_pass(joints: [Joint], plan: Plan?) -> Bool {
+  (every joint in joints { passes(joint, plan) })
+    and if plan is some(agreed) {
+      every key, _ in agreed.sections { has_joint(key, joints) }
+    }
+}
