@@ -2,7 +2,8 @@
 
 Reads text pictures of two-row connectors, drawn from either side of a board and turned any way, and
 shows which pins meet when the boards are stacked. It flags mismatched voltages, competing outputs
-and inputs that nothing supplies.
+and inputs that nothing supplies. With `--plan FILE`, it also checks the boards against an agreed
+pin plan.
 
     stet build
     tmp/main examples/satellite.txt
@@ -80,8 +81,8 @@ Every pin needs a label, which is a one-word name, a role and usually a voltage 
 | `AGND ground`, or just `GND` | is at 0V | |
 | `SPARE nc`, or just `NC` | isn't connected on this board | |
 
-All the pins on a contact, apart from `nc`, must have the same voltage. Names aren't compared, so read
-the table to see that SDA meets SDA.
+All the pins on a contact, apart from `nc`, must have the same voltage. Names aren't compared between
+boards, so use a plan, or read the table to see that SDA meets SDA.
 
 ## One run checks one stack
 
@@ -96,6 +97,52 @@ A connector that only some of the boards have is fine, so long as at least two h
 make one group. **So a name that two boards misspell alike goes unnoticed if another connector joins
 them to the rest,** and those pins aren't compared with the other boards'. The program doesn't guess
 at look-alike names, so check that each connector has one table, with all of its boards.
+
+## Checking against a plan
+
+    tmp/main --plan plan.txt boards.txt
+
+A plan has a section for each connector of the stack:
+
+    connector: H1
+    pins: 52
+    17 TX,RX 3V3
+    29-30,32 GND 0V required
+
+A section begins with these two headings, in this order, and the count is even, from 2 to 1000. A row
+is three words: pins, the names that are allowed on them, and their voltage. `required` may follow.
+Pins are numbered as in the table. Commas join numbers, rising ranges and names, with no spaces. Rows
+come in any order, and a pin with no row is spare. Headings, voltages and comments are written as in
+pictures, and case doesn't matter. Any other line is refused, and so is a pin or a connector that's
+listed twice.
+
+A board's pin is off plan if:
+- it's connected, and is spare, has none of the allowed names, or has another voltage (ground is 0V); or
+- it's `nc`, whatever its name, and is required.
+
+The table gets a `Plan` column, and each of these lines is one more problem:
+
+    H1 pin 17: off plan (TX,RX 3.3V): Radio (SCL io 3.3V)
+    H1 pin 31: off plan (spare): OBC (GND), Radio (GND)
+    HI isn't in the plan
+    H1 has 50 pins, but the plan has 52
+    No board has the planned connector H2
+
+A connector that isn't in the plan, or has another size, gets no `Plan` column, and its pins aren't
+compared with the plan. If a picture has off-plan pins, and would have none if it were numbered backward,
+its marker may be in the diagonally opposite corner. It gets a hint, which isn't counted, and nothing
+is renumbered:
+
+    H1: Radio matches the plan backward, so check its marker
+
+A plan answers these of the warnings above:
+- **Names aren't compared.** With a plan, SDA on SCL is reported, unless the row allows both names.
+- **A name that two boards misspell alike** is reported, unless it's another planned connector's name.
+- **The three slips that one marker can't reveal** are reported if they put a pin off plan. They still
+  go unnoticed if every label lands where the plan allows it too, as on a connector of just grounds.
+
+A plan doesn't give roles, or say which boards have a connector. So a board that lacks a whole
+connector isn't reported if two others have it, even if its pins are required.
 
 ## What's proved, and what's tested
 
@@ -119,8 +166,8 @@ Proved, about the stack:
 - Each problem that's there gets a line in the report, whatever else is wrong. The line gives the
   connector, the pin's number, and just the boards and labels that are involved. So two supply voltages
   on one contact are always printed as a mismatch that names both boards.
-- A stack is clean exactly when no contact has a problem, every connector is on at least two boards,
-  and every board is joined to every other, directly or through other boards.
+- Without a plan, a stack is clean exactly when no contact has a problem, every connector is on at least
+  two boards, and every board is joined to every other, directly or through other boards.
 - If two boards aren't joined, though each is joined to some other board, the line about separate stacks
   is printed. It's never written for boards that are all joined, in whatever order their pictures come.
 - On a contact with no problem, a live supply only meets loads and inputs of its own voltage, and
@@ -128,7 +175,21 @@ Proved, about the stack:
 - A stack is only judged if every file was read, and no picture that was read is left out. The check
   only ends with 0 or 1 if the whole report was printed, and 0 means that it's clean.
 
+Proved, about a plan once it has been read:
+- With a plan, a stack is clean exactly when it would be without one, its connectors and their sizes are
+  the plan's, and no pin is off plan. It's judged by the plan that was named.
+- A plan only adds problems. Every problem of a contact, a connector that meets nothing, and separate
+  stacks get the same line, whatever the plan is.
+- A connector that isn't in the plan, has another size or is on no board gets its line. On any other,
+  so does each contact with off-plan pins, and the line names just those boards.
+- What's off plan depends only on the pins and their order, which redrawing a connector doesn't change.
+- On a contact with no pin off plan, no board leaves out a required ground or has a live supply there.
+  If the row allows one name, all the connected pins have the same name.
+
 Only tested:
+- Reading a plan, which plans are refused, which names of pins count as the same, and how a row is shown.
+- The hints about markers, the order of the report's lines, and the wording of `off plan` and of the
+  lines about a connector that meets nothing or is on no board.
 - Splitting a file into pictures, headings, comments and words, counting columns, and noticing a line
   that could be a voltage's sign.
 - That a well-drawn picture is accepted, and that its drawing and its view are oriented together.
@@ -144,8 +205,9 @@ characters and outlines. They damage those pictures, and expect each to be read 
 separate, plain reader does it. Voltages are compared with a plain reader too, on generated ones and on
 every word of up to five characters from a small alphabet. Other tests put invisible characters,
 comments and outlines around names, put dashes among a label's words, and join files. Boards are wired
-up at random and shuffled, and their whole report is compared with a slow search's. Scripts run stacks
-of 400,000 contacts and of 20,000 boards, and a chain of 20,000 boards in four orders.
+up at random and shuffled, and their whole report is compared with a slow search's. Random plans,
+with boards that mostly follow them, are checked against a slow model. Scripts run stacks of 400,000
+contacts and of 20,000 boards, and a chain of 20,000 boards in four orders and with a plan.
 
 Checked at run time, where a bug would stop the program: a line's words are in order from the left, and
 a drawing is a rectangle that's two pins wide.

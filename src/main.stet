@@ -22,6 +22,16 @@ import ./source
 // A view is top or underside. A label is GND, NC, NAME ground, NAME nc, or NAME ROLE VOLTAGE, where
 // ROLE is supply, load, out, in or io.
 //
+// A plan lists what the teams have agreed, with a section like this one for each connector:
+//
+//     connector: H1
+//     pins: 52
+//     17 TX,RX 3V3
+//     29-30,32 GND 0V required
+//
+// A row gives pins, the names that are allowed on them, and their voltage. A board may leave a pin
+// nc unless it's required. A pin with no row is spare, and has to be nc on every board.
+//
 // Exits with 0 if the stack is clean, 1 if it has problems, and 2 if the input is refused.
 data Options {
   files: List<cli.File>,

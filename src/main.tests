@@ -821,3 +821,23 @@ test "missing connectors come after separate stacks, in the plan's order and spe
     expect run_with_plan(plan, boards) == CommandResult { exit_code: 1, stdout }
   })
 }
+
+test "a plan finds the slips that one marker can't reveal" with scenarios {
+  short = "view: top\nA io 5V * o B io 5V\nC io 5V o o D io 5V\n"
+  long = short + "E io 5V o o F io 5V\n"
+  (right, wrong) = each(
+    (short, short.replace("top", "underside")),
+    (short, short.replace("* o", "o *")),
+    (long, long.replace("* o", "o o").replace("o F", "* F")),
+    (long, long.replace("top", "underside").replace("* o", "o *")),
+  )
+  count = if right == long { 6 } else { 4 }
+  rows = List.filled_by(count, at => "{at + 1} {"ABCDEF"[at..at + 1]} 5V\n")
+  plan = "connector: H1\npins: {count}\n{rows.join("")}"
+  boards = "board: OBC\nconnector: H1\n{right}board: Radio\nconnector: H1\n"
+  with_tool(() => {
+    expect run_command("", input: boards + wrong).exit_code == 0
+    expect run_with_plan(plan, boards + right).exit_code == 0
+    expect run_with_plan(plan, boards + wrong).stdout.contains("H1 pin 2: off plan (B 5V): Radio")
+  })
+}

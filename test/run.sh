@@ -40,3 +40,5 @@ expect_text err 'no such file or folder'
 
 expect_exit 0 "$PROGRAM" --help
 expect_text out usage
+expect_text out '--plan FILE'
+expect_text out '29-30,32 GND 0V required'
