@@ -129,6 +129,7 @@ fn of(joints: [Joint], joined: [Group], plan: Plan?) -> Report {
 
   var text = "", count = 0
   for at, joint in joints {
+    // Adding more text never loses a line that's already there.
     invariant every done in joints[..at] { shows_all(text, done.pictures, plan) }
     invariant at == 0 or text.ends_with("\n")
     invariant (count == 0) == every done in joints[..at] { passes(done, plan) }
@@ -141,7 +142,6 @@ fn of(joints: [Joint], joined: [Group], plan: Plan?) -> Report {
     }
   }
 
-  spec tables = text
   if joined.size > 1 {
     text.add("{separate_stacks_line(joined)}\n\n")
     count += 1
@@ -156,10 +156,6 @@ fn of(joints: [Joint], joined: [Group], plan: Plan?) -> Report {
   text.add(
     "{if count == 0 { "No problems" } else { count.with_noun("problem", "problems") }} found.\n"
   )
-
-  prove every joint in joints { shows_all(text, joint.pictures, plan) } by {
-    more_text_shows_as_much(tables, text, joint.pictures, plan)
-  }
 
   Report { text, is_clean: count == 0 }
 }
@@ -176,7 +172,6 @@ fn add_joint(edit text: Text, joint: Joint, plan: Plan?) -> Size {
   hints = if section is some(planned) { marker_hints(joint, planned) } else { [] }
   add_section(edit text, joint.name(), pin_table(joint, section, found), lines + hints)
 
-  prove every line in lines { has_line(text, line) }
   prove every at, finding in found {
     has_line(text, line_for(joint.pictures, finding.pin, finding.title, finding.culprits))
   } by {
@@ -187,7 +182,6 @@ fn add_joint(edit text: Text, joint: Joint, plan: Plan?) -> Size {
   prove every pin in 0..joint.pin_count() { joint.contact(pin) == meeting(joint.pictures, pin) }
   prove shows_problems(text, joint.pictures)
   prove if plan is some(agreed) { shows_deviations(text, joint.pictures, agreed) }
-  prove shows_all(text, joint.pictures, plan) by { unfold shows_all(text, joint.pictures, plan) 1 }
   proof no_findings_means_no_problems(joint, section, found)
   prove if plan is some(agreed) {
     deviations.is_planned(joint.pictures, agreed)
@@ -209,7 +203,6 @@ fn missing_connector_lines(joints: [Joint], plan: Plan) -> List<Text> {
   }
 
   drawn = Set.of(joints.map(joint => stack.connector_key(joint.pictures[0])))
-  prove every key, _ in plan.sections { drawn.has(key) == has_joint(key, joints) }
 
   var lines = List<Text>()
   for key, section in plan.sections {

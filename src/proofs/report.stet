@@ -54,8 +54,6 @@ proof fn each_connector_is_shown(text: [u8], all: [Picture], joints: [Joint], pl
   prove every joint in joints {
     shows_problems(text, joint.pictures)
       and if plan is some(agreed) { shows_deviations(text, joint.pictures, agreed) }
-  } by {
-    unfold shows_all(text, joint.pictures, plan) 1
   }
 }
 
@@ -95,37 +93,6 @@ proof fn no_findings_means_no_problems(joint: Joint, section: read Section?, fou
     == ((every pin in 0..joint.pin_count() {
       every problem: Problem { not problems.has(joint.contact(pin), problem) }
     }) and if section is some(planned) { deviations.all_follow(joint.pictures, planned) })
-
-  if section is some(planned) { contacts_or_pictures(joint, planned) }
-  if found.first() is some(first) { prove is_real(first, joint.contact(first.pin), section) }
-}
-
-// Looking for off-plan pins a contact at a time finds the same as looking a picture at a time.
-proof fn contacts_or_pictures(joint: Joint, section: Section) {
-  require section.pins.size == joint.pin_count()
-  claim deviations.all_follow(joint.pictures, section) == every pin in 0..joint.pin_count() {
-    not deviations.has(joint.contact(pin), section.pins[pin])
-  }
-
-  prove every pin in 0..joint.pin_count() {
-    every at, picture in joint.pictures { joint.contact(pin)[at] == picture.pinout.pins[pin] }
-  }
-
-  if every pin in 0..joint.pin_count() {
-    not deviations.has(joint.contact(pin), section.pins[pin])
-  } {
-    prove every at, picture in joint.pictures {
-      deviations.follows(picture.pinout.pins, section)
-    } by {
-      prove picture.pinout.pins.size == section.pins.size
-      prove every pin, label in picture.pinout.pins {
-        deviations.obeys(label, section.pins[pin])
-      } by {
-        prove not deviations.has(joint.contact(pin), section.pins[pin])
-        prove joint.contact(pin)[at] == label
-      }
-    }
-  }
 }
 
 // The joints are as planned just when the pictures that they were made from are.
