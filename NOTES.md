@@ -1,13 +1,13 @@
 # Notes
 
 ## Open questions about the spec
-None.
+- Should `--tolerance` cover supply voltages too? Its ticket says that any two voltages match if they're near enough, but SPEC.md says that differently declared supply voltages on one contact are always reported (rule 4), and the ticket doesn't withdraw that. So the rule is kept: a `supply 3.3V` that meets a `load 3V` is still a mismatch with 0.3V. To let it pass, SPEC.md has to change.
 
 ## Rules that must always hold
 1. Redrawing a connector from the other side, or turning the picture, never changes which pins meet.
 2. Each label belongs to exactly one pin. None is lost, shared or given to a pin by a guess.
 3. A picture whose orientation can't be determined is refused.
-4. Differently declared supply voltages on one contact are always reported, also when the boards form separate stacks.
+4. Differently declared supply voltages on one contact are always reported, whatever the tolerance, and also when the boards form separate stacks. A supply voltage is that of a `supply` or a `load`.
 5. Outputs that compete, and inputs that nothing supplies, are always reported.
 6. A stack is only called clean if every picture was read and no problem was found.
 7. Pictures of one connector that are mirror images are refused, and pictures that fit together are accepted.
@@ -17,6 +17,9 @@ None.
 11. With a plan, a stack is only called clean if its connectors and their sizes are exactly the plan's, and no pin is off plan.
 12. A plan only adds problems. Every problem that's reported without it is still reported, word for word.
 13. Redrawing a picture from the other side, or turning it, never changes what's off plan.
+14. Without `--tolerance`, or with 0V, voltages only match if they're equal, and the two reports are the same.
+15. Voltages on a contact that are further apart than the tolerance are always reported, whatever the order of the boards.
+16. A tolerance never adds a problem.
 
 ## Other rules that a user would notice
 - The first refusal ends the run, and no table is printed. A file with no picture is refused.
@@ -39,11 +42,15 @@ None.
 - A pin's name matches the plan's whatever its case, its invisible characters and the way that its accents are typed. A name in the plan that's wholly invisible is empty. Names are split at every comma, so a pin called `A,B` can't be planned.
 - A plan's line about the whole connector comes after any `meets nothing`, and before the pins' problems. An off-plan line comes after its contact's other problems, and hints come last. All of these spell the connector as its table does.
 - The lines about planned connectors that no board has come after the tables and anything about separate stacks, in the plan's order and spelling. One empty line follows them all, and then the count.
+- A tolerance goes by the signed difference, so with 1V, -0.3V matches 0.3V, though neither matches 0V.
+- A plan's row isn't a supply. So the tolerance applies between it and any pin, and a `supply 3V` is on plan in a row of 3.3V with 0.3V.
+- A hint isn't a problem, so a tolerance can add one, if it's what lets a picture match backward.
+- A bad `--tolerance` is refused before any file is read.
 
 ### Settled by the owner
 - The marker is one shared corner of the stack, and not each footprint's own pin 1. A mirror image is refused, since a wrong view looks just the same.
 - Every pin passes through every board that has its connector, so the order of the boards doesn't matter, and a contact that's cut at one board can't be described.
-- Voltages on a contact must be equal. There are no ranges or tolerances.
+- A label has one voltage, and no range. The one tolerance is for the whole run.
 - A picture has one marker, and no second landmark. README.md warns of the slips that this can't reveal.
 - Pins' names aren't compared between boards. They're only compared with a plan, and otherwise mean nothing, apart from `GND` and `NC` alone. So without a plan `SDA` on `SCL` is clean. `-12V load 12V` is plus 12V, and `GND NC` is an unconnected pin called GND.
 - A line that begins with `#` and a space is a comment, even if it looks like a row. So a row whose first pin is called `#` is skipped.
