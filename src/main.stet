@@ -58,7 +58,7 @@ fn read_plan(file: cli.File) -> Plan { read_input(file, (_, text) => plans.read(
 
 fn check(files: [cli.File], plan_file: cli.File?) -> report.Report {
   // A stack is only judged once every file has been read, and with all of their pictures.
-  claim before report.check(judged, _) {
+  claim before report.check(judged, _, _) {
     read_pictures never failed
       and (files.size > 0 or read_pictures called)
       and (every file in files {
@@ -70,7 +70,7 @@ fn check(files: [cli.File], plan_file: cli.File?) -> report.Report {
   }
 
   // It's judged by the plan that was named, and by none if none was.
-  claim before report.check(_, used) {
+  claim before report.check(_, used, _) {
     if plan_file is some(file) {
       any read_plan(named) returned found { named == file and identical(used, some(found)) }
     } else {

@@ -7,14 +7,17 @@ pub table Problem   | text: Str {
   unsupplied_input  | "unsupplied input"
 }
 
+// How far apart two voltages may be, and still match.
+pub type Tolerance = Volts where 0 <= it <= 1
+
 // Returns the positions of the pins that are involved in the problem. It's empty if the contact
 // doesn't have that problem.
-pub fn culprits(problem: Problem, contact: [Label]) -> List<Int> {
-  claim result.is_empty() == not has(contact, problem)
-  claim result == involved(contact, problem)
+pub fn culprits(problem: Problem, contact: [Label], tolerance: Tolerance) -> List<Int> {
+  claim result.is_empty() == not has(contact, problem, tolerance)
+  claim result == involved(contact, problem, tolerance)
 
   match problem {
-    :voltage_mismatch if voltages_differ(contact) =>
+    :voltage_mismatch if voltages_differ(contact, tolerance) or supplies_differ(contact) =>
       positions(contact, role => voltage(role) is not none)
     :competing_outputs if outputs_compete(contact) => positions(contact, role => can_drive(role))
     :voltage_mismatch | :competing_outputs => []
@@ -32,10 +35,27 @@ pub fn voltage(role: Role) -> Volts? {
 
 fn always_drives(role: Role) -> Bool { role is :supply(_) | :output(_) }
 fn can_drive(role: Role) -> Bool { always_drives(role) or role is :bus(_) }
+fn carries_power(role: Role) -> Bool { role is :supply(_) | :load(_) }
 
-fn voltages_differ(contact: [Label]) -> Bool {
-  first = contact.first_where(pin => voltage(pin.role) is not none) else return false
-  contact.any(pin => voltage(pin.role) is not none and voltage(pin.role) != voltage(first.role))
+pub fn voltages_match(a: Volts, b: Volts, tolerance: Tolerance) -> Bool {
+  claim result == are_near(a, b, tolerance)
+
+  // A gap that's too large to hold is far beyond any tolerance.
+  gap = max(a, b).checked_sub(min(a, b)) else return false
+  gap <= tolerance and (a == 0) == (b == 0)
+}
+
+// Voltages that all match the lowest one also match each other.
+fn voltages_differ(contact: [Label], tolerance: Tolerance) -> Bool {
+  voltages = contact.filter_map(pin => voltage(pin.role))
+  lowest = voltages.min() else return false
+  voltages.any(volts => not voltages_match(volts, lowest, tolerance))
+}
+
+// SPEC.md has differently declared supply voltages always reported, so no tolerance applies.
+fn supplies_differ(contact: [Label]) -> Bool {
+  first = contact.first_where(pin => carries_power(pin.role)) else return false
+  contact.any(pin => carries_power(pin.role) and voltage(pin.role) != voltage(first.role))
 }
 
 fn outputs_compete(contact: [Label]) -> Bool {
@@ -44,8 +64,10 @@ fn outputs_compete(contact: [Label]) -> Bool {
 }
 
 fn unsupplied(contact: [Label]) -> List<Int> {
-  claim result.is_empty() == not has(contact, :unsupplied_input)
-  claim result == involved(contact, :unsupplied_input)
+  claim every tolerance: Tolerance {
+    result.is_empty() == not has(contact, :unsupplied_input, tolerance)
+      and result == involved(contact, :unsupplied_input, tolerance)
+  }
 
   has_power = contact.any(pin => pin.role is :supply(_))
   has_signal = contact.any(pin => can_drive(pin.role))
@@ -72,10 +94,10 @@ fn positions(contact: [Label], matches: fn(Role) -> Bool) -> List<Int> {
 }
 
 // The rules again, a pair of pins at a time. They share nothing with the code above.
-pub spec fn has(contact: [Label], problem: Problem) -> Bool {
+pub spec fn has(contact: [Label], problem: Problem, tolerance: Tolerance) -> Bool {
   match problem {
     :voltage_mismatch => any a in contact {
-      any b in contact { disagree(a.role, b.role) }
+      any b in contact { disagree(a.role, b.role, tolerance) }
     }
     :competing_outputs => any i, a in contact {
       any j, b in contact { i != j and fights(a.role, b.role) }
@@ -87,14 +109,14 @@ pub spec fn has(contact: [Label], problem: Problem) -> Bool {
 }
 
 // The positions of the pins that take part in a problem, in order.
-pub spec fn involved(contact: [Label], problem: Problem) -> [Int] {
-  range_list(0, contact.size).filter(at => is_involved(contact, problem, at))
+pub spec fn involved(contact: [Label], problem: Problem, tolerance: Tolerance) -> [Int] {
+  range_list(0, contact.size).filter(at => is_involved(contact, problem, at, tolerance))
 }
 
-spec fn is_involved(contact: [Label], problem: Problem, at: Int) -> Bool {
+spec fn is_involved(contact: [Label], problem: Problem, at: Int, tolerance: Tolerance) -> Bool {
   a = contact.get(at) else return false
   match problem {
-    :voltage_mismatch => any b in contact { disagree(a.role, b.role) }
+    :voltage_mismatch => a.role is not :unconnected and has(contact, problem, tolerance)
     :competing_outputs => any j, b in contact {
       j != at and (fights(a.role, b.role) or fights(b.role, a.role))
     }
@@ -103,8 +125,15 @@ spec fn is_involved(contact: [Label], problem: Problem, at: Int) -> Bool {
   }
 }
 
-spec fn disagree(a: Role, b: Role) -> Bool {
-  a is not :unconnected and b is not :unconnected and declared(a) != declared(b)
+spec fn disagree(a: Role, b: Role, tolerance: Tolerance) -> Bool {
+  if a is :supply(x) | :load(x) and b is :supply(y) | :load(y) { return x != y }
+  a is not :unconnected
+    and b is not :unconnected
+    and not are_near(declared(a), declared(b), tolerance)
+}
+
+pub spec fn are_near(a: Volts, b: Volts, tolerance: Tolerance) -> Bool {
+  if a == 0 or b == 0 { a == b } else { -tolerance.units <= a.units - b.units <= tolerance.units }
 }
 
 spec fn declared(role: Role) -> Volts {
@@ -123,24 +152,35 @@ spec fn feeds(giver: Role, taker: Role) -> Bool {
 }
 
 // Whatever the rules are, a contact with no problem mustn't short a live supply or burn a pin.
-pub proof fn a_clean_supply_does_no_harm(contact: [Label], supply: Int, other: Int, volts: Volts) {
+pub proof fn a_clean_supply_does_no_harm(
+  contact: [Label],
+  supply: Int,
+  other: Int,
+  volts: Volts,
+  tolerance: Tolerance,
+) {
   require 0 <= supply < contact.size, 0 <= other < contact.size, other != supply
   require contact[supply].role == :supply(volts), volts != 0
-  require culprits(:voltage_mismatch, contact).is_empty()
-  require culprits(:competing_outputs, contact).is_empty()
+  require culprits(:voltage_mismatch, contact, tolerance).is_empty()
+  require culprits(:competing_outputs, contact, tolerance).is_empty()
 
   spec role = contact[other].role
-  claim role == :load(volts) or role == :input(volts) or role == :unconnected
+  claim role == :load(volts)
+    or (role is :input(taken)
+      and taken != 0
+      and (taken.units - volts.units).abs() <= tolerance.units)
+    or role == :unconnected
 }
 
 // Nor may either of two pins that declare different supply voltages go unnamed.
-pub proof fn both_sides_are_involved(contact: [Label], a: Int, b: Int) {
+pub proof fn both_sides_are_involved(contact: [Label], a: Int, b: Int, tolerance: Tolerance) {
   require 0 <= a < contact.size, 0 <= b < contact.size
   require contact[a].role is :supply(x) | :load(x)
     and contact[b].role is :supply(y) | :load(y)
     and x != y
-  claim has(contact, :voltage_mismatch)
-  claim involved(contact, :voltage_mismatch).has(a) and involved(contact, :voltage_mismatch).has(b)
+  claim has(contact, :voltage_mismatch, tolerance)
+  claim involved(contact, :voltage_mismatch, tolerance).has(a)
+    and involved(contact, :voltage_mismatch, tolerance).has(b)
 
   prove range_list(0, contact.size)[a] == a and range_list(0, contact.size)[b] == b
 }

@@ -1,9 +1,9 @@
 // Takes the roles on a contact, and returns each of its problems with the pins involved.
-fn found(roles: [Role]) -> Text {
+fn found(roles: [Role], tolerance: Tolerance = 0) -> Text {
   contact = roles.map(role => Label { name: "P", role })
   Problem.all
-    .filter(problem => not culprits(problem, contact).is_empty())
-    .map(problem => "{problem.text} {culprits(problem, contact)}")
+    .filter(problem => not culprits(problem, contact, tolerance).is_empty())
+    .map(problem => "{problem.text} {culprits(problem, contact, tolerance)}")
     .join(", ")
 }
 
@@ -39,4 +39,43 @@ test "a load needs a supply, and an input needs a driver" {
 test "one problem doesn't hide another" {
   expect found([:supply(5), :supply(3.3)]) == "mismatched voltages [0, 1], competing outputs [0, 1]"
   expect found([:load(5), :load(3.3)]) == "mismatched voltages [0, 1], unsupplied input [0, 1]"
+}
+
+test "voltages match if they differ by no more than the tolerance, exactly" {
+  expect found([:output(3.3), :input(each(3, 3.15, 3.3, 3.6))], 0.3) == ""
+  expect found([:output(3.3), :input(each(2.999999, 3.600001, -3.3))], 0.3)
+    == "mismatched voltages [0, 1]"
+  expect found([:output(-12), :input(each(-11, -13))], 1) == ""
+  expect found([:output(-0.3), :input(0.3)], 0.6) == ""
+  expect found([:output(-0.3), :input(0.3)], 0.599999) == "mismatched voltages [0, 1]"
+}
+
+test "0V only matches 0V, even between two voltages that match" {
+  zero = each(Role.ground, Role.bus(0))
+  expect found([:ground, zero], 1) == ""
+  expect found([zero, :bus(each(0.000001, -0.000001))], 1) == "mismatched voltages [0, 1]"
+  expect found([:bus(-0.2), zero, :bus(0.2)], 1) == "mismatched voltages [0, 1, 2]"
+}
+
+test "a voltage between two others doesn't bridge them, and is listed with them" {
+  (a, b, c) = (each(0..3), each(0..3), each(0..3))
+  roles: List<Role> = [:bus(3), :bus(3.3), :bus(3.6)]
+  expect found([roles[a], :unconnected, roles[b], roles[c]], 0.3)
+    == if [a, b, c].has(0) and [a, b, c].has(2) { "mismatched voltages [0, 2, 3]" } else { "" }
+}
+
+test "no tolerance covers two supply voltages, but it does cover a supply and a signal" {
+  expect found([:input(3), :supply(3.3), :load(3.3)], 0.3) == ""
+  expect found([:input(3), :supply(3.3), :load(each(3, 3.300001))], 1)
+    == "mismatched voltages [0, 1, 2]"
+  expect found([:supply(3.3), :supply(3)], 1)
+    == "mismatched voltages [0, 1], competing outputs [0, 1]"
+  expect found([:load(3.3), :load(3)], 1) == "mismatched voltages [0, 1], unsupplied input [0, 1]"
+}
+
+test "the largest voltages are compared without overflow" {
+  (low, high) = (Volts.units(Int.min_value()), Volts.units(Int.max_value()))
+  expect found([:bus(high), :bus(each(low, -1))], each(0, 1)) == "mismatched voltages [0, 1]"
+  expect found([:bus(high), :bus(high - 1)], 1) == ""
+  expect found([:bus(low + 1), :bus(low)], 1) == ""
 }

@@ -7,7 +7,7 @@ import ./groups { Group }
 import ./labels { Label }
 import ./pictures { Picture }
 import ./plans { Plan, Row, Section }
-import ./problems { Problem }
+import ./problems { Problem, Tolerance }
 import ./stack { Joint }
 
 pub data Report { text: Text, is_clean: Bool }
@@ -15,13 +15,13 @@ pub data Report { text: Text, is_clean: Bool }
 // One problem on one contact. `culprits` has the positions of the boards that are involved.
 data Finding { pin: Int, title: Text, culprits: List<Int> }
 
-pub fn check(all: [Picture], plan: Plan? = none) -> Report {
+pub fn check(all: [Picture], plan: Plan? = none, tolerance: Tolerance = 0) -> Report {
   claim succeeds == stack.fit_together(all)
   claim if succeeds {
     result.is_clean
       == (groups.all_joined(groups.links_of(all))
         and (every a in all {
-          is_sound_group(stack.pictures_of(all, stack.connector_key(a)))
+          is_sound_group(stack.pictures_of(all, stack.connector_key(a)), tolerance)
         })
         and if plan is some(agreed) { deviations.is_as_planned(all, agreed) })
   }
@@ -44,7 +44,7 @@ pub fn check(all: [Picture], plan: Plan? = none) -> Report {
   // don't depend on the plan, so a plan only adds to them.
   claim if succeeds {
     every a in all {
-      shows_problems(result.text, stack.pictures_of(all, stack.connector_key(a)))
+      shows_problems(result.text, stack.pictures_of(all, stack.connector_key(a)), tolerance)
     }
   }
 
@@ -73,21 +73,23 @@ pub fn check(all: [Picture], plan: Plan? = none) -> Report {
 
   joints = stack.assemble(all)
   prove are_joints_of(joints, all)
-  proof joints_or_pictures(all, joints, plan)
+  proof joints_or_pictures(all, joints, plan, tolerance)
 
   // Without this step, whether the claim about clean stacks is proved depends on the search's luck.
   prove every joint in joints {
-    if is_sound(joint) { all_supplies_agree(joint.pictures) }
+    if is_sound(joint, tolerance) { all_supplies_agree(joint.pictures) }
   } by {
-    a_sound_joint_agrees(joint)
+    a_sound_joint_agrees(joint, tolerance)
   }
 
-  prove every joint in joints { is_sound(joint) == is_sound_group(joint.pictures) } by {
+  prove every joint in joints {
+    is_sound(joint, tolerance) == is_sound_group(joint.pictures, tolerance)
+  } by {
     prove every pin in 0..joint.pin_count() { joint.contact(pin) == meeting(joint.pictures, pin) }
   }
 
   joined = groups.find(all)
-  prove if every joint in joints { is_sound(joint) } {
+  prove if every joint in joints { is_sound(joint, tolerance) } {
     groups.all_joined(groups.links_of(all)) or groups.are_separate(groups.links_of(all))
   } by {
     spec links = groups.links_of(all)
@@ -100,12 +102,12 @@ pub fn check(all: [Picture], plan: Plan? = none) -> Report {
     groups.joined_or_separate(groups.links_of(all))
   }
 
-  prove (every joint in joints { is_sound(joint) }) == every a in all {
-    is_sound_group(stack.pictures_of(all, stack.connector_key(a)))
+  prove (every joint in joints { is_sound(joint, tolerance) }) == every a in all {
+    is_sound_group(stack.pictures_of(all, stack.connector_key(a)), tolerance)
   }
 
-  report = of(joints, joined, plan)
-  proof each_connector_is_shown(report.text, all, joints, plan)
+  report = of(joints, joined, plan, tolerance)
+  proof each_connector_is_shown(report.text, all, joints, plan, tolerance)
   report
 }
 
@@ -115,10 +117,10 @@ spec fn supplies_agree(a: [Label], b: [Label]) -> Bool {
   }
 }
 
-fn of(joints: [Joint], joined: [Group], plan: Plan?) -> Report {
+fn of(joints: [Joint], joined: [Group], plan: Plan?, tolerance: Tolerance) -> Report {
   proved require joints.size > 0 or joined.size <= 1
-  claim result.is_clean == (joined.size <= 1 and all_pass(joints, plan))
-  claim every joint in joints { shows_all(result.text, joint.pictures, plan) }
+  claim result.is_clean == (joined.size <= 1 and all_pass(joints, plan, tolerance))
+  claim every joint in joints { shows_all(result.text, joint.pictures, plan, tolerance) }
   claim if joined.size > 1 { has_line(result.text, separate_stacks_line(joined)) }
   claim if joined.size <= 1 { separate_stacks_line never called }
   claim if plan is some(agreed) {
@@ -130,15 +132,15 @@ fn of(joints: [Joint], joined: [Group], plan: Plan?) -> Report {
   var text = "", count = 0
   for at, joint in joints {
     // Adding more text never loses a line that's already there.
-    invariant every done in joints[..at] { shows_all(text, done.pictures, plan) }
+    invariant every done in joints[..at] { shows_all(text, done.pictures, plan, tolerance) }
     invariant at == 0 or text.ends_with("\n")
-    invariant (count == 0) == every done in joints[..at] { passes(done, plan) }
+    invariant (count == 0) == every done in joints[..at] { passes(done, plan, tolerance) }
     invariant count >= 0
 
     spec before = text
-    count += add_joint(edit text, joint, plan)
-    prove every done in joints[..at] { shows_all(text, done.pictures, plan) } by {
-      more_text_shows_as_much(before, text, done.pictures, plan)
+    count += add_joint(edit text, joint, plan, tolerance)
+    prove every done in joints[..at] { shows_all(text, done.pictures, plan, tolerance) } by {
+      more_text_shows_as_much(before, text, done.pictures, plan, tolerance)
     }
   }
 
@@ -161,13 +163,13 @@ fn of(joints: [Joint], joined: [Group], plan: Plan?) -> Report {
 }
 
 // Adds one connector's table, problems and hints, and returns how many problems it has.
-fn add_joint(edit text: Text, joint: Joint, plan: Plan?) -> Size {
+fn add_joint(edit text: Text, joint: Joint, plan: Plan?, tolerance: Tolerance) -> Size {
   claim text.starts_with(old text) and text.ends_with("\n")
-  claim shows_all(text, joint.pictures, plan)
-  claim (result == 0) == passes(joint, plan)
+  claim shows_all(text, joint.pictures, plan, tolerance)
+  claim (result == 0) == passes(joint, plan, tolerance)
 
   section = matching_section(joint, plan)
-  found = findings(joint, section)
+  found = findings(joint, section, tolerance)
   lines = problem_lines(joint, plan, found)
   hints = if section is some(planned) { marker_hints(joint, planned) } else { [] }
   add_section(edit text, joint.name(), pin_table(joint, section, found), lines + hints)
@@ -180,9 +182,9 @@ fn add_joint(edit text: Text, joint: Joint, plan: Plan?) -> Size {
   }
 
   prove every pin in 0..joint.pin_count() { joint.contact(pin) == meeting(joint.pictures, pin) }
-  prove shows_problems(text, joint.pictures)
+  prove shows_problems(text, joint.pictures, tolerance)
   prove if plan is some(agreed) { shows_deviations(text, joint.pictures, agreed) }
-  proof no_findings_means_no_problems(joint, section, found)
+  proof no_findings_means_no_problems(joint, section, found, tolerance)
   prove if plan is some(agreed) {
     deviations.is_planned(joint.pictures, agreed)
       == (section is some(planned) and deviations.all_follow(joint.pictures, planned))
@@ -235,9 +237,9 @@ fn add_paragraph(edit text: Text, lines: [Text]) {
   if not lines.is_empty() { text.add("\n") }
 }
 
-spec fn is_sound(joint: Joint) -> Bool {
+spec fn is_sound(joint: Joint, tolerance: Tolerance) -> Bool {
   joint.pictures.size > 1 and every pin in 0..joint.pin_count() {
-    every problem: Problem { not problems.has(joint.contact(pin), problem) }
+    every problem: Problem { not problems.has(joint.contact(pin), problem, tolerance) }
   }
 }
 
@@ -247,38 +249,51 @@ fn matching_section(joint: Joint, plan: Plan?) -> read Section? {
   if section.pins.size == joint.pin_count() { section } else { none }
 }
 
-fn findings(joint: Joint, section: read Section?) -> List<Finding> {
+fn findings(joint: Joint, section: read Section?, tolerance: Tolerance) -> List<Finding> {
   proved require if section is some(planned) { planned.pins.size == joint.pin_count() }
   claim every finding in result {
-    0 <= finding.pin < joint.pin_count() and is_real(finding, joint.contact(finding.pin), section)
+    0 <= finding.pin < joint.pin_count()
+      and is_real(finding, joint.contact(finding.pin), section, tolerance)
   }
 
-  claim every pin in 0..joint.pin_count() { lists_all(result, pin, joint.contact(pin), section) }
+  claim every pin in 0..joint.pin_count() {
+    lists_all(result, pin, joint.contact(pin), section, tolerance)
+  }
 
   var found = List<Finding>()
   for pin in 0..joint.pin_count() {
-    invariant every done in 0..pin { lists_all(found, done, joint.contact(done), section) }
+    invariant every done in 0..pin {
+      lists_all(found, done, joint.contact(done), section, tolerance)
+    }
 
-    found.append(findings_on(pin, joint.contact(pin), section))
+    found.append(findings_on(pin, joint.contact(pin), section, tolerance))
   }
 
   found
 }
 
-fn findings_on(pin: Int, contact: [Label], section: read Section?) -> List<Finding> {
+fn findings_on(
+  pin: Int,
+  contact: [Label],
+  section: read Section?,
+  tolerance: Tolerance,
+) -> List<Finding> {
   proved require if section is some(planned) { 0 <= pin < planned.pins.size }
-  claim every finding in result { finding.pin == pin and is_real(finding, contact, section) }
-  claim lists_all(result, pin, contact, section)
+  claim every finding in result {
+    finding.pin == pin and is_real(finding, contact, section, tolerance)
+  }
+
+  claim lists_all(result, pin, contact, section, tolerance)
 
   var found = List<Finding>()
   for at, problem in Problem.all {
     invariant every done in Problem.all[..at] {
-      if problems.has(contact, done) {
-        lists(found, pin, done.text, problems.involved(contact, done))
+      if problems.has(contact, done, tolerance) {
+        lists(found, pin, done.text, problems.involved(contact, done, tolerance))
       }
     }
 
-    culprits = problems.culprits(problem, contact)
+    culprits = problems.culprits(problem, contact, tolerance)
     if not culprits.is_empty() { found.push(Finding { pin, title: problem.text, culprits }) }
   }
 
@@ -293,11 +308,16 @@ fn findings_on(pin: Int, contact: [Label], section: read Section?) -> List<Findi
 }
 
 // The finding is about a problem that's there, and has just the boards that are involved.
-spec fn is_real(finding: Finding, contact: [Label], section: read Section?) -> Bool {
+spec fn is_real(
+  finding: Finding,
+  contact: [Label],
+  section: read Section?,
+  tolerance: Tolerance,
+) -> Bool {
   (any problem: Problem {
-    problems.has(contact, problem)
+    problems.has(contact, problem, tolerance)
       and finding.title == problem.text
-      and finding.culprits == problems.involved(contact, problem)
+      and finding.culprits == problems.involved(contact, problem, tolerance)
   })
     or (section is some(planned)
       and planned.pins.get(finding.pin) is some(row)
@@ -397,22 +417,27 @@ fn finding_line(joint: Joint, finding: Finding) -> Text {
 }
 
 // The connector that these pictures show is on at least two boards, and has no problem.
-spec fn is_sound_group(group: [Picture]) -> Bool {
+spec fn is_sound_group(group: [Picture], tolerance: Tolerance) -> Bool {
   group.size > 1 and every pin in 0..group[0].pinout.pins.size {
-    every problem: Problem { not problems.has(meeting(group, pin), problem) }
+    every problem: Problem { not problems.has(meeting(group, pin), problem, tolerance) }
   }
 }
 
 // The text has a line for each problem on the connector that these pictures show.
-spec fn shows_problems(text: [u8], group: [Picture]) -> Bool {
+spec fn shows_problems(text: [u8], group: [Picture], tolerance: Tolerance) -> Bool {
   group.size > 0
     and (if group is [only] { has_line(text, meets_nothing_line(only)) })
     and every pin in 0..group[0].pinout.pins.size {
       every problem: Problem {
-        if problems.has(meeting(group, pin), problem) {
+        if problems.has(meeting(group, pin), problem, tolerance) {
           has_line(
             text,
-            line_for(group, pin, problem.text, problems.involved(meeting(group, pin), problem)),
+            line_for(
+              group,
+              pin,
+              problem.text,
+              problems.involved(meeting(group, pin), problem, tolerance),
+            ),
           )
         }
       }
@@ -490,6 +515,7 @@ pub proof fn a_supply_mismatch_is_printed(
   a: Picture,
   b: Picture,
   pin: Int,
+  tolerance: Tolerance,
 ) {
   require all.has(a), all.has(b), stack.connector_key(a) == stack.connector_key(b)
   require stack.fit_together(all), 0 <= pin < a.pinout.pins.size, pin < b.pinout.pins.size
@@ -498,9 +524,9 @@ pub proof fn a_supply_mismatch_is_printed(
     and x != y
 
   spec group = stack.pictures_of(all, stack.connector_key(a))
-  spec culprits = problems.involved(meeting(group, pin), :voltage_mismatch)
+  spec culprits = problems.involved(meeting(group, pin), :voltage_mismatch, tolerance)
   spec line = line_for(group, pin, Problem.voltage_mismatch.text, culprits)
-  claim if check(all, plan) returns report { has_line(report.text, line) }
+  claim if check(all, plan, tolerance) returns report { has_line(report.text, line) }
   claim line.starts_with(
     group[0].connector.bytes
       + " pin ".bytes
@@ -512,7 +538,7 @@ pub proof fn a_supply_mismatch_is_printed(
   prove group.has(a) and group.has(b)
   if group.find(a) is some(i) and group.find(b) is some(j) {
     prove group[0].pinout.pins.size == a.pinout.pins.size
-    problems.both_sides_are_involved(meeting(group, pin), i, j)
+    problems.both_sides_are_involved(meeting(group, pin), i, j, tolerance)
 
     // Both are involved, so the line names both.
     a_culprit_is_named(group, pin, Problem.voltage_mismatch.text, culprits, i)

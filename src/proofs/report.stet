@@ -12,37 +12,45 @@ spec fn all_supplies_agree(group: [Picture]) -> Bool {
   }
 }
 
-proof fn a_sound_joint_agrees(joint: Joint) {
-  require is_sound(joint)
+proof fn a_sound_joint_agrees(joint: Joint, tolerance: Tolerance) {
+  require is_sound(joint, tolerance)
   claim all_supplies_agree(joint.pictures)
 
   // Each picture's pin is on the contact, where any two voltages are compared.
   prove every pin in 0..joint.pin_count() {
-    not problems.has(joint.contact(pin), :voltage_mismatch)
+    not problems.has(joint.contact(pin), :voltage_mismatch, tolerance)
       and every at, picture in joint.pictures { joint.contact(pin)[at] == picture.pinout.pins[pin] }
   }
 }
 
-spec fn passes(joint: Joint, plan: Plan?) -> Bool {
+spec fn passes(joint: Joint, plan: Plan?, tolerance: Tolerance) -> Bool {
   opaque
-  is_sound(joint) and if plan is some(agreed) { deviations.is_planned(joint.pictures, agreed) }
+  is_sound(joint, tolerance)
+    and if plan is some(agreed) { deviations.is_planned(joint.pictures, agreed) }
 }
 
 spec fn has_joint(key: Str, joints: [Joint]) -> Bool {
   any joint in joints { stack.connector_key(joint.pictures[0]) == key }
 }
 
-spec fn shows_all(text: [u8], group: [Picture], plan: Plan?) -> Bool {
+spec fn shows_all(text: [u8], group: [Picture], plan: Plan?, tolerance: Tolerance) -> Bool {
   opaque
-  shows_problems(text, group) and if plan is some(agreed) { shows_deviations(text, group, agreed) }
+  shows_problems(text, group, tolerance)
+    and if plan is some(agreed) { shows_deviations(text, group, agreed) }
 }
 
-proof fn each_connector_is_shown(text: [u8], all: [Picture], joints: [Joint], plan: Plan?) {
-  require every joint in joints { shows_all(text, joint.pictures, plan) }
+proof fn each_connector_is_shown(
+  text: [u8],
+  all: [Picture],
+  joints: [Joint],
+  plan: Plan?,
+  tolerance: Tolerance,
+) {
+  require every joint in joints { shows_all(text, joint.pictures, plan, tolerance) }
   require are_joints_of(joints, all)
 
   claim every a in all {
-    shows_problems(text, stack.pictures_of(all, stack.connector_key(a)))
+    shows_problems(text, stack.pictures_of(all, stack.connector_key(a)), tolerance)
   }
 
   claim if plan is some(agreed) {
@@ -52,21 +60,33 @@ proof fn each_connector_is_shown(text: [u8], all: [Picture], joints: [Joint], pl
   }
 
   prove every joint in joints {
-    shows_problems(text, joint.pictures)
+    shows_problems(text, joint.pictures, tolerance)
       and if plan is some(agreed) { shows_deviations(text, joint.pictures, agreed) }
   }
 }
 
-proof fn more_text_shows_as_much(before: [u8], text: [u8], group: [Picture], plan: Plan?) {
-  require text.starts_with(before), shows_all(before, group, plan)
-  claim shows_all(text, group, plan)
+proof fn more_text_shows_as_much(
+  before: [u8],
+  text: [u8],
+  group: [Picture],
+  plan: Plan?,
+  tolerance: Tolerance,
+) {
+  require text.starts_with(before), shows_all(before, group, plan, tolerance)
+  claim shows_all(text, group, plan, tolerance)
 }
 
 // Every problem on the contact has a finding.
-spec fn lists_all(found: [Finding], pin: Int, contact: [Label], section: read Section?) -> Bool {
+spec fn lists_all(
+  found: [Finding],
+  pin: Int,
+  contact: [Label],
+  section: read Section?,
+  tolerance: Tolerance,
+) -> Bool {
   (every problem: Problem {
-    if problems.has(contact, problem) {
-      lists(found, pin, problem.text, problems.involved(contact, problem))
+    if problems.has(contact, problem, tolerance) {
+      lists(found, pin, problem.text, problems.involved(contact, problem, tolerance))
     }
   })
     and if section is some(planned) and planned.pins.get(pin) is some(row) {
@@ -82,24 +102,33 @@ spec fn lists(found: [Finding], pin: Int, title: Str, culprits: [Int]) -> Bool {
   }
 }
 
-proof fn no_findings_means_no_problems(joint: Joint, section: read Section?, found: [Finding]) {
+proof fn no_findings_means_no_problems(
+  joint: Joint,
+  section: read Section?,
+  found: [Finding],
+  tolerance: Tolerance,
+) {
   require if section is some(planned) { planned.pins.size == joint.pin_count() }
   require every finding in found {
-    0 <= finding.pin < joint.pin_count() and is_real(finding, joint.contact(finding.pin), section)
+    0 <= finding.pin < joint.pin_count()
+      and is_real(finding, joint.contact(finding.pin), section, tolerance)
   }
 
-  require every pin in 0..joint.pin_count() { lists_all(found, pin, joint.contact(pin), section) }
+  require every pin in 0..joint.pin_count() {
+    lists_all(found, pin, joint.contact(pin), section, tolerance)
+  }
+
   claim found.is_empty()
     == ((every pin in 0..joint.pin_count() {
-      every problem: Problem { not problems.has(joint.contact(pin), problem) }
+      every problem: Problem { not problems.has(joint.contact(pin), problem, tolerance) }
     }) and if section is some(planned) { deviations.all_follow(joint.pictures, planned) })
 }
 
 // The joints are as planned just when the pictures that they were made from are.
-proof fn joints_or_pictures(all: [Picture], joints: [Joint], plan: Plan?) {
+proof fn joints_or_pictures(all: [Picture], joints: [Joint], plan: Plan?, tolerance: Tolerance) {
   require are_joints_of(joints, all)
-  claim all_pass(joints, plan)
-    == ((every joint in joints { is_sound(joint) })
+  claim all_pass(joints, plan, tolerance)
+    == ((every joint in joints { is_sound(joint, tolerance) })
       and if plan is some(agreed) { deviations.is_as_planned(all, agreed) })
   claim if plan is some(agreed) {
     every key, _ in agreed.sections { has_joint(key, joints) == deviations.is_drawn(key, all) }
@@ -108,11 +137,11 @@ proof fn joints_or_pictures(all: [Picture], joints: [Joint], plan: Plan?) {
   claim joints.is_empty() == all.is_empty()
 
   prove every joint in joints {
-    passes(joint, plan)
-      == (is_sound(joint)
+    passes(joint, plan, tolerance)
+      == (is_sound(joint, tolerance)
         and if plan is some(agreed) { deviations.is_planned(joint.pictures, agreed) })
   } by {
-    unfold passes(joint, plan) 1
+    unfold passes(joint, plan, tolerance) 1
   }
 
   if plan is some(agreed) {
@@ -138,8 +167,8 @@ spec fn are_joints_of(joints: [Joint], all: [Picture]) -> Bool {
     }
 }
 
-spec fn all_pass(joints: [Joint], plan: Plan?) -> Bool {
-  (every joint in joints { passes(joint, plan) })
+spec fn all_pass(joints: [Joint], plan: Plan?, tolerance: Tolerance) -> Bool {
+  (every joint in joints { passes(joint, plan, tolerance) })
     and if plan is some(agreed) {
       every key, _ in agreed.sections { has_joint(key, joints) }
     }
