@@ -2,101 +2,110 @@
 import ./labels { Label, Volts }
 import ./pictures { Picture }
 import ./plans { Plan, Row, Section }
-import ./problems
+import ./problems { Tolerance }
 import ./stack { connector_key, pictures_of }
 
 // Returns the positions of the contact's pins that are off plan. A spare contact has no row.
-pub fn culprits(contact: [Label], planned: Frozen<Row>?) -> List<Int> {
-  claim result == involved(contact, planned)
-  claim result.is_empty() == not has(contact, planned)
+pub fn culprits(contact: [Label], planned: Frozen<Row>?, tolerance: Tolerance) -> List<Int> {
+  claim result == involved(contact, planned, tolerance)
+  claim result.is_empty() == not has(contact, planned, tolerance)
 
   var found = List<Int>()
   for at, label in contact {
-    invariant found == range_list(0, at).filter(done => is_involved(contact, planned, done))
+    invariant found
+      == range_list(0, at).filter(done => is_involved(contact, planned, done, tolerance))
 
-    if is_off_plan(label, planned) { found.push(at) }
+    if is_off_plan(label, planned, tolerance) { found.push(at) }
   }
 
   found
 }
 
 // A marker in the diagonally opposite corner numbers a picture's pins backward.
-pub fn only_matches_backward(pins: [Label], section: Section) -> Bool {
+pub fn only_matches_backward(pins: [Label], section: Section, tolerance: Tolerance) -> Bool {
   require pins.size == section.pins.size
-  claim result == (not follows(pins, section) and follows(pins.reversed(), section))
+  claim result
+    == (not follows(pins, section, tolerance) and follows(pins.reversed(), section, tolerance))
 
-  not matches(pins, section) and matches(pins.reversed(), section)
+  not matches(pins, section, tolerance) and matches(pins.reversed(), section, tolerance)
 }
 
-fn matches(pins: [Label], section: Section) -> Bool {
+fn matches(pins: [Label], section: Section, tolerance: Tolerance) -> Bool {
   require pins.size == section.pins.size
-  claim result == follows(pins, section)
+  claim result == follows(pins, section, tolerance)
 
   for pin, label in pins {
-    if is_off_plan(label, section.pins[pin]) { return false }
+    if is_off_plan(label, section.pins[pin], tolerance) { return false }
   }
 
   true
 }
 
-fn is_off_plan(label: Label, planned: Frozen<Row>?) -> Bool {
-  claim result == not obeys(label, planned)
+fn is_off_plan(label: Label, planned: Frozen<Row>?, tolerance: Tolerance) -> Bool {
+  claim result == not obeys(label, planned, tolerance)
 
   row = planned else return label.role is not :unconnected
   volts = problems.voltage(label.role) else return row.is_required
-  volts != row.volts or not row.has_name(label.name)
+  not problems.voltages_match(volts, row.volts, tolerance) or not row.has_name(label.name)
 }
 
 // The rule again, as what a pin may be. It shares only `pin_key` with the code above.
-pub spec fn obeys(label: Label, planned: Frozen<Row>?) -> Bool {
+pub spec fn obeys(label: Label, planned: Frozen<Row>?, tolerance: Tolerance) -> Bool {
   opaque
   match label.role {
     :supply(volts) | :load(volts) | :output(volts) | :input(volts) | :bus(volts) =>
-      allows(planned, label.name, volts)
-    :ground => allows(planned, label.name, 0)
+      allows(planned, label.name, volts, tolerance)
+    :ground => allows(planned, label.name, 0, tolerance)
     :unconnected => not (planned is some(row) and row.is_required)
   }
 }
 
-spec fn allows(planned: Frozen<Row>?, name: Str, volts: Volts) -> Bool {
+spec fn allows(planned: Frozen<Row>?, name: Str, volts: Volts, tolerance: Tolerance) -> Bool {
   planned is some(row)
-    and row.volts == volts
+    and problems.are_near(volts, row.volts, tolerance)
     and any allowed in row.names { plans.pin_key(allowed) == plans.pin_key(name) }
 }
 
-pub spec fn has(contact: [Label], planned: Frozen<Row>?) -> Bool {
-  any label in contact { not obeys(label, planned) }
+pub spec fn has(contact: [Label], planned: Frozen<Row>?, tolerance: Tolerance) -> Bool {
+  any label in contact { not obeys(label, planned, tolerance) }
 }
 
 // The positions of the pins that are off plan, in order.
-pub spec fn involved(contact: [Label], planned: Frozen<Row>?) -> [Int] {
-  range_list(0, contact.size).filter(at => is_involved(contact, planned, at))
+pub spec fn involved(contact: [Label], planned: Frozen<Row>?, tolerance: Tolerance) -> [Int] {
+  range_list(0, contact.size).filter(at => is_involved(contact, planned, at, tolerance))
 }
 
-spec fn is_involved(contact: [Label], planned: Frozen<Row>?, at: Int) -> Bool {
-  contact.get(at) is some(label) and not obeys(label, planned)
+spec fn is_involved(
+  contact: [Label],
+  planned: Frozen<Row>?,
+  at: Int,
+  tolerance: Tolerance,
+) -> Bool {
+  contact.get(at) is some(label) and not obeys(label, planned, tolerance)
 }
 
 // These are as many pins as the section has, and none is off plan.
-pub spec fn follows(pins: [Label], section: Section) -> Bool {
-  pins.size == section.pins.size and every pin, label in pins { obeys(label, section.pins[pin]) }
+pub spec fn follows(pins: [Label], section: Section, tolerance: Tolerance) -> Bool {
+  pins.size == section.pins.size
+    and every pin, label in pins { obeys(label, section.pins[pin], tolerance) }
 }
 
 // The connectors and their sizes are exactly the plan's, and no pin is off plan.
-pub spec fn is_as_planned(all: [Picture], plan: Plan) -> Bool {
-  (every a in all { is_planned(pictures_of(all, connector_key(a)), plan) })
-    and every key, _ in plan.sections { is_drawn(key, all) }
+pub spec fn is_as_planned(all: [Picture], plan: Plan, tolerance: Tolerance) -> Bool {
+  (every a in all {
+    is_planned(pictures_of(all, connector_key(a)), plan, tolerance)
+  }) and every key, _ in plan.sections { is_drawn(key, all) }
 }
 
 // The plan has the connector that these pictures show, and they all follow it.
-pub spec fn is_planned(group: [Picture], plan: Plan) -> Bool {
+pub spec fn is_planned(group: [Picture], plan: Plan, tolerance: Tolerance) -> Bool {
   group.size > 0
     and plan.sections.get(connector_key(group[0])) is some(section)
-    and all_follow(group, section)
+    and all_follow(group, section, tolerance)
 }
 
-pub spec fn all_follow(group: [Picture], section: Section) -> Bool {
-  every picture in group { follows(picture.pinout.pins, section) }
+pub spec fn all_follow(group: [Picture], section: Section, tolerance: Tolerance) -> Bool {
+  every picture in group { follows(picture.pinout.pins, section, tolerance) }
 }
 
 pub spec fn is_drawn(key: Str, all: [Picture]) -> Bool {
@@ -105,16 +114,27 @@ pub spec fn is_drawn(key: Str, all: [Picture]) -> Bool {
 
 // Whatever the rule is, a contact that passes mustn't join two signals where one name was agreed,
 // as with SDA on SCL.
-pub proof fn signals_are_not_crossed(contact: [Label], planned: Frozen<Row>?, a: Label, b: Label) {
-  require culprits(contact, planned).is_empty(), contact.has(a), contact.has(b)
+pub proof fn signals_are_not_crossed(
+  contact: [Label],
+  planned: Frozen<Row>?,
+  a: Label,
+  b: Label,
+  tolerance: Tolerance,
+) {
+  require culprits(contact, planned, tolerance).is_empty(), contact.has(a), contact.has(b)
   require a.role is not :unconnected, b.role is not :unconnected
   claim planned is some(row)
     and if row.names.size == 1 { plans.pin_key(a.name) == plans.pin_key(b.name) }
 }
 
 // Nor may it leave a board without a ground that's required, or put a live supply there.
-pub proof fn a_required_ground_is_there(contact: [Label], row: Frozen<Row>, label: Label) {
-  require culprits(contact, row).is_empty(), contact.has(label)
+pub proof fn a_required_ground_is_there(
+  contact: [Label],
+  row: Frozen<Row>,
+  label: Label,
+  tolerance: Tolerance,
+) {
+  require culprits(contact, row, tolerance).is_empty(), contact.has(label)
   require row.is_required, row.volts == 0
   claim label.role is not :unconnected
   claim if label.role is :supply(volts) | :load(volts) { volts == 0 }

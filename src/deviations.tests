@@ -1,7 +1,7 @@
 // Takes a plan's row for pin 1, or nothing for a spare pin, and a board's label.
-fn is_off(row: Str, label: Str) -> Bool {
+fn is_off(row: Str, label: Str, tolerance: Tolerance = 0) -> Bool {
   section = plans.read("connector: H1\npins: 2\n{row}").sections.values()[0]
-  is_off_plan(labels.parse(label.words().list()), section.pins[0])
+  is_off_plan(labels.parse(label.words().list()), section.pins[0], tolerance)
 }
 
 test "a spare pin is only for nc" {
@@ -15,6 +15,20 @@ test "a connected pin needs an allowed name and the voltage, whatever its role" 
   expect not is_off(row, "{each("TX", "RX")} {role} 3.30V")
   expect is_off(row, "{each("T", "TXD", "TX,RX")} {role} 3.3V")
   expect is_off(row, "TX {role} {each("3.300001V", "-3.3V", "0V")}")
+}
+
+test "a pin's voltage may be up to the tolerance from its row's, whatever its role" {
+  role = each("supply", "load", "out", "in", "io")
+  expect not is_off("1 TX 3V3", "TX {role} {each("3V", "3.6V")}", 0.3)
+  expect is_off("1 TX 3V3", "TX {role} {each("2.999999V", "3.600001V", "-3.3V")}", 0.3)
+}
+
+test "a tolerance doesn't excuse a name, a spare or required pin, or a voltage near 0V" {
+  expect is_off("1 TX 3V3", "RX in 3V", 1)
+  expect is_off("", "TX in 0.1V", 1)
+  expect is_off("1 TX 3V3 required", "NC", 1)
+  expect is_off("1 GND 0V", "GND in 0.000001V", 1)
+  expect is_off("1 GND 0.000001V", each("GND", "GND in 0V"), 1)
 }
 
 test "ground is 0V, and its name counts too" {
@@ -48,5 +62,13 @@ test "a picture only matches backward if it has off-plan pins, and would have no
   )
   pins = names.words()
     .map(name => Label { name, role: if name == "NC" { :unconnected } else { :ground } })
-  expect only_matches_backward(pins, section) == expected
+  expect only_matches_backward(pins, section, 0) == expected
+}
+
+test "a picture matches forward or backward within the tolerance" {
+  section = plans.read("connector: H1\npins: 2\n1 A 3V3\n2 A 2V7\n").sections.values()[0]
+  pins = [Label { name: "A", role: :bus(2.8) }, Label { name: "A", role: :bus(3.2) }]
+  expect not only_matches_backward(pins, section, 0.099999)
+  expect only_matches_backward(pins, section, each(0.1, 0.499999))
+  expect not only_matches_backward(pins, section, 0.5)
 }

@@ -23,7 +23,7 @@ pub fn check(all: [Picture], plan: Plan? = none, tolerance: Tolerance = 0) -> Re
         and (every a in all {
           is_sound_group(stack.pictures_of(all, stack.connector_key(a)), tolerance)
         })
-        and if plan is some(agreed) { deviations.is_as_planned(all, agreed) })
+        and if plan is some(agreed) { deviations.is_as_planned(all, agreed, tolerance) })
   }
 
   // No board of a clean stack is cut off from the others, with nothing to compare it with them.
@@ -51,7 +51,12 @@ pub fn check(all: [Picture], plan: Plan? = none, tolerance: Tolerance = 0) -> Re
   // So has each way in which the boards differ from the plan.
   claim if succeeds and plan is some(agreed) {
     every a in all {
-      shows_deviations(result.text, stack.pictures_of(all, stack.connector_key(a)), agreed)
+      shows_deviations(
+        result.text,
+        stack.pictures_of(all, stack.connector_key(a)),
+        agreed,
+        tolerance,
+      )
     }
   }
 
@@ -171,7 +176,7 @@ fn add_joint(edit text: Text, joint: Joint, plan: Plan?, tolerance: Tolerance) -
   section = matching_section(joint, plan)
   found = findings(joint, section, tolerance)
   lines = problem_lines(joint, plan, found)
-  hints = if section is some(planned) { marker_hints(joint, planned) } else { [] }
+  hints = if section is some(planned) { marker_hints(joint, planned, tolerance) } else { [] }
   add_section(edit text, joint.name(), pin_table(joint, section, found), lines + hints)
 
   prove every at, finding in found {
@@ -183,11 +188,11 @@ fn add_joint(edit text: Text, joint: Joint, plan: Plan?, tolerance: Tolerance) -
 
   prove every pin in 0..joint.pin_count() { joint.contact(pin) == meeting(joint.pictures, pin) }
   prove shows_problems(text, joint.pictures, tolerance)
-  prove if plan is some(agreed) { shows_deviations(text, joint.pictures, agreed) }
+  prove if plan is some(agreed) { shows_deviations(text, joint.pictures, agreed, tolerance) }
   proof no_findings_means_no_problems(joint, section, found, tolerance)
   prove if plan is some(agreed) {
-    deviations.is_planned(joint.pictures, agreed)
-      == (section is some(planned) and deviations.all_follow(joint.pictures, planned))
+    deviations.is_planned(joint.pictures, agreed, tolerance)
+      == (section is some(planned) and deviations.all_follow(joint.pictures, planned, tolerance))
   }
 
   lines.size
@@ -298,7 +303,7 @@ fn findings_on(
   }
 
   if section is some(planned) {
-    culprits = deviations.culprits(contact, planned.pins[pin])
+    culprits = deviations.culprits(contact, planned.pins[pin], tolerance)
     if not culprits.is_empty() {
       found.push(Finding { pin, title: off_plan_title(planned.pins[pin]), culprits })
     }
@@ -321,9 +326,9 @@ spec fn is_real(
   })
     or (section is some(planned)
       and planned.pins.get(finding.pin) is some(row)
-      and deviations.has(contact, row)
+      and deviations.has(contact, row, tolerance)
       and finding.title == off_plan_title(row)
-      and finding.culprits == deviations.involved(contact, row))
+      and finding.culprits == deviations.involved(contact, row, tolerance))
 }
 
 fn off_plan_title(planned: Frozen<Row>?) -> Text { "off plan ({plans.written(planned)})" }
@@ -394,10 +399,10 @@ fn disagreement(picture: Picture, plan: Plan) -> Text? {
 }
 
 // These help to explain the problems, and aren't counted among them.
-fn marker_hints(joint: Joint, section: Section) -> List<Text> {
+fn marker_hints(joint: Joint, section: Section, tolerance: Tolerance) -> List<Text> {
   var hints = List<Text>()
   for picture in joint.pictures {
-    if deviations.only_matches_backward(picture.pinout.pins, section) {
+    if deviations.only_matches_backward(picture.pinout.pins, section, tolerance) {
       hints.push("{joint.name()}: {picture.board} matches the plan backward, so check its marker")
     }
   }
@@ -446,7 +451,7 @@ spec fn shows_problems(text: [u8], group: [Picture], tolerance: Tolerance) -> Bo
 
 // The text says that the connector isn't in the plan or has another size, or else it has a line for
 // each contact that has pins off plan.
-spec fn shows_deviations(text: [u8], group: [Picture], plan: Plan) -> Bool {
+spec fn shows_deviations(text: [u8], group: [Picture], plan: Plan, tolerance: Tolerance) -> Bool {
   opaque
   first = group.first() else return false
   (name, size) = (first.connector.bytes, first.pinout.pins.size)
@@ -457,10 +462,15 @@ spec fn shows_deviations(text: [u8], group: [Picture], plan: Plan) -> Bool {
   }
 
   every pin, row in section.pins {
-    if deviations.has(meeting(group, pin), row) {
+    if deviations.has(meeting(group, pin), row, tolerance) {
       has_line(
         text,
-        line_for(group, pin, off_plan_title(row), deviations.involved(meeting(group, pin), row)),
+        line_for(
+          group,
+          pin,
+          off_plan_title(row),
+          deviations.involved(meeting(group, pin), row, tolerance),
+        ),
       )
     }
   }

@@ -26,7 +26,7 @@ proof fn a_sound_joint_agrees(joint: Joint, tolerance: Tolerance) {
 spec fn passes(joint: Joint, plan: Plan?, tolerance: Tolerance) -> Bool {
   opaque
   is_sound(joint, tolerance)
-    and if plan is some(agreed) { deviations.is_planned(joint.pictures, agreed) }
+    and if plan is some(agreed) { deviations.is_planned(joint.pictures, agreed, tolerance) }
 }
 
 spec fn has_joint(key: Str, joints: [Joint]) -> Bool {
@@ -36,7 +36,7 @@ spec fn has_joint(key: Str, joints: [Joint]) -> Bool {
 spec fn shows_all(text: [u8], group: [Picture], plan: Plan?, tolerance: Tolerance) -> Bool {
   opaque
   shows_problems(text, group, tolerance)
-    and if plan is some(agreed) { shows_deviations(text, group, agreed) }
+    and if plan is some(agreed) { shows_deviations(text, group, agreed, tolerance) }
 }
 
 proof fn each_connector_is_shown(
@@ -55,13 +55,13 @@ proof fn each_connector_is_shown(
 
   claim if plan is some(agreed) {
     every a in all {
-      shows_deviations(text, stack.pictures_of(all, stack.connector_key(a)), agreed)
+      shows_deviations(text, stack.pictures_of(all, stack.connector_key(a)), agreed, tolerance)
     }
   }
 
   prove every joint in joints {
     shows_problems(text, joint.pictures, tolerance)
-      and if plan is some(agreed) { shows_deviations(text, joint.pictures, agreed) }
+      and if plan is some(agreed) { shows_deviations(text, joint.pictures, agreed, tolerance) }
   }
 }
 
@@ -90,8 +90,8 @@ spec fn lists_all(
     }
   })
     and if section is some(planned) and planned.pins.get(pin) is some(row) {
-      if deviations.has(contact, row) {
-        lists(found, pin, off_plan_title(row), deviations.involved(contact, row))
+      if deviations.has(contact, row, tolerance) {
+        lists(found, pin, off_plan_title(row), deviations.involved(contact, row, tolerance))
       }
     }
 }
@@ -121,7 +121,8 @@ proof fn no_findings_means_no_problems(
   claim found.is_empty()
     == ((every pin in 0..joint.pin_count() {
       every problem: Problem { not problems.has(joint.contact(pin), problem, tolerance) }
-    }) and if section is some(planned) { deviations.all_follow(joint.pictures, planned) })
+    })
+      and if section is some(planned) { deviations.all_follow(joint.pictures, planned, tolerance) })
 }
 
 // The joints are as planned just when the pictures that they were made from are.
@@ -129,7 +130,7 @@ proof fn joints_or_pictures(all: [Picture], joints: [Joint], plan: Plan?, tolera
   require are_joints_of(joints, all)
   claim all_pass(joints, plan, tolerance)
     == ((every joint in joints { is_sound(joint, tolerance) })
-      and if plan is some(agreed) { deviations.is_as_planned(all, agreed) })
+      and if plan is some(agreed) { deviations.is_as_planned(all, agreed, tolerance) })
   claim if plan is some(agreed) {
     every key, _ in agreed.sections { has_joint(key, joints) == deviations.is_drawn(key, all) }
   }
@@ -139,15 +140,15 @@ proof fn joints_or_pictures(all: [Picture], joints: [Joint], plan: Plan?, tolera
   prove every joint in joints {
     passes(joint, plan, tolerance)
       == (is_sound(joint, tolerance)
-        and if plan is some(agreed) { deviations.is_planned(joint.pictures, agreed) })
+        and if plan is some(agreed) { deviations.is_planned(joint.pictures, agreed, tolerance) })
   } by {
     unfold passes(joint, plan, tolerance) 1
   }
 
   if plan is some(agreed) {
-    prove (every joint in joints { deviations.is_planned(joint.pictures, agreed) })
+    prove (every joint in joints { deviations.is_planned(joint.pictures, agreed, tolerance) })
       == every a in all {
-        deviations.is_planned(stack.pictures_of(all, stack.connector_key(a)), agreed)
+        deviations.is_planned(stack.pictures_of(all, stack.connector_key(a)), agreed, tolerance)
       }
 
     prove every key, _ in agreed.sections {
