@@ -1,12 +1,14 @@
-// pinstack [--plan FILE] [FILE]...
+// pinstack [--plan FILE] [--tolerance VOLTS] [FILE]...
 //
 // Reads pictures of connectors from the files, or from standard input if there are none, and
 // reports which pins meet when the boards are stacked.
 import cli
 import io
 import system
+import ./labels
 import ./pictures { Picture }
 import ./plans { Plan }
+import ./problems { Tolerance }
 import ./report
 import ./source
 
@@ -32,13 +34,20 @@ import ./source
 // A row gives pins, the names that are allowed on them, and their voltage. A board may leave a pin
 // nc unless it's required. A pin with no row is spare, and has to be nc on every board.
 //
+// Voltages have to be equal, unless you give a tolerance. With --tolerance 0.3V, 3V matches 3.3V on
+// a contact or in the plan. But 0V only matches 0V, and the supplies and loads on one contact
+// always need the same voltage.
+//
 // Exits with 0 if the stack is clean, 1 if it has problems, and 2 if the input is refused.
 data Options {
   files: List<cli.File>,
-  plan: cli.File?,  // also check the boards against the pin plan in FILE
+  plan: cli.File?,         // also check the boards against the pin plan in FILE
+  tolerance: Text = "0V",  // let voltages differ by up to VOLTS, from 0V to 1V
 }
 
-Options is cli.Cli { files as "FILE", plan as "--plan FILE" }
+Options is cli.Cli {
+  files as "FILE", plan as "--plan FILE", tolerance as "--tolerance VOLTS"
+}
 
 // Input that can't be used, with the message for the user.
 type Refused { message: Text }
@@ -56,7 +65,7 @@ fn read_input<T: Owned>(file: cli.File?, parse: fn(Str, Str) -> T fails source.R
 fn read_pictures(file: cli.File?) -> List<Picture> { read_input(file, pictures.read_all) }
 fn read_plan(file: cli.File) -> Plan { read_input(file, (_, text) => plans.read(text)) }
 
-fn check(files: [cli.File], plan_file: cli.File?) -> report.Report {
+fn check(files: [cli.File], plan_file: cli.File?, tolerance: Tolerance) -> report.Report {
   // A stack is only judged once every file has been read, and with all of their pictures.
   claim before report.check(judged, _, _) {
     read_pictures never failed
@@ -78,13 +87,14 @@ fn check(files: [cli.File], plan_file: cli.File?) -> report.Report {
     }
   }
 
+  claim before report.check(_, _, used) { used == tolerance }
   claim if succeeds { last report.check returned verdict and verdict == result }
 
   plan = if plan_file is some(file) { read_plan(file) } else { none }
   var all = List<Picture>()
   if files.is_empty() { all = read_pictures(none) }
   for file in files { all.append(read_pictures(file)) }
-  report.check(all, plan) catch misfit {
+  report.check(all, plan, tolerance) catch misfit {
     fail Refused { message: "{misfit.picture.file}:{misfit.picture.line}: {misfit.reason()}" }
   }
 }
@@ -94,12 +104,13 @@ fn report_error(exit_code: u8, message: Str) -> u8 {
   io.report(exit_code, "pinstack: {system.unquoted_line(message)}")
 }
 
-fn check_and_print(files: [cli.File], plan_file: cli.File?) -> u8 {
+fn check_and_print(files: [cli.File], plan_file: cli.File?, tolerance: Tolerance) -> u8 {
   // 0 and 1 mean that the whole report was printed, and say whether the stack is clean.
   claim if result <= 1 {
-    any check(named, named_plan) returned checked {
+    any check(named, named_plan, used) returned checked {
       named == files
         and named_plan == plan_file
+        and used == tolerance
         and io.printed() == checked.text.bytes
         and (result == 0) == checked.is_clean
     }
@@ -109,7 +120,10 @@ fn check_and_print(files: [cli.File], plan_file: cli.File?) -> u8 {
   claim (result == 2) == (check failed _)
   claim if result == 2 { io.with_stdout never called }
 
-  checked = check(files, plan_file) catch refused { return report_error(2, refused.message) }
+  checked = check(files, plan_file, tolerance) catch refused {
+    return report_error(2, refused.message)
+  }
+
   io.with_stdout(print => print(checked.text)) catch e {
     return report_error(3, "the output is incomplete: {e}")
   }
@@ -117,7 +131,11 @@ fn check_and_print(files: [cli.File], plan_file: cli.File?) -> u8 {
   if checked.is_clean { 0 } else { 1 }
 }
 
+fn parse_tolerance(word: Str) -> Tolerance? { Tolerance.of(try labels.parse_volts(word)) }
+
 fn main() -> u8 {
   options = cli.read<Options>("pinstack", reject_repeats: true) catch e { return cli.report(e) }
-  check_and_print(options.files, options.plan)
+  tolerance = parse_tolerance(options.tolerance)
+    else return report_error(2, "--tolerance has to be a voltage from 0V to 1V, such as 0.3V")
+  check_and_print(options.files, options.plan, tolerance)
 }

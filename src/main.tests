@@ -841,3 +841,102 @@ test "a plan finds the slips that one marker can't reveal" with scenarios {
     expect run_with_plan(plan, boards + wrong).stdout.contains("H1 pin 2: off plan (B 5V): Radio")
   })
 }
+
+const near_signals = """
+  board: OBC
+  connector: H1
+  view: top
+  5V supply 5V  * o  GND
+     TX out 3V  o o  RX in 3V
+     SDA io 3V  o o  SCL io 3V
+
+  board: Radio
+  connector: H1
+  view: underside
+           GND  o *  VCC load 5V
+  TXD out 3.3V  o o  RXD in 3V3
+   SCL io 3.3V  o o  SDA io 3.3V
+  """
+
+test "signals that are within the tolerance are clean, and are shown as declared" with scenarios {
+  stdout = """
+    Connector H1
+    Pin  OBC           Radio
+      1  5V supply 5V  VCC load 5V
+      2  GND           GND
+      3  TX out 3V     RXD in 3.3V
+      4  RX in 3V      TXD out 3.3V
+      5  SDA io 3V     SDA io 3.3V
+      6  SCL io 3V     SCL io 3.3V
+
+    No problems found.
+
+    """
+  with_tool(() => {
+    expect run_command(
+      "--tolerance{each(" 0.3V", "=0v30", " +0.300000V", " 1V")}",
+      input: near_signals,
+    ) == CommandResult { stdout }
+  })
+}
+
+test "with no tolerance, or too small a one, they're mismatched" with scenarios {
+  stdout = """
+    Connector H1
+    Pin  OBC           Radio
+      1  5V supply 5V  VCC load 5V
+      2  GND           GND
+    ! 3  TX out 3V     RXD in 3.3V
+    ! 4  RX in 3V      TXD out 3.3V
+    ! 5  SDA io 3V     SDA io 3.3V
+    ! 6  SCL io 3V     SCL io 3.3V
+
+    H1 pin 3: mismatched voltages: OBC (TX out 3V), Radio (RXD in 3.3V)
+    H1 pin 4: mismatched voltages: OBC (RX in 3V), Radio (TXD out 3.3V)
+    H1 pin 5: mismatched voltages: OBC (SDA io 3V), Radio (SDA io 3.3V)
+    H1 pin 6: mismatched voltages: OBC (SCL io 3V), Radio (SCL io 3.3V)
+
+    4 problems found.
+
+    """
+  with_tool(() => {
+    expect run_command(
+      each("", "--tolerance 0V", "--tolerance -0V", "--tolerance 0.299999V"),
+      input: near_signals,
+    ) == CommandResult { exit_code: 1, stdout }
+  })
+}
+
+test "a tolerance that isn't a voltage from 0V to 1V is refused, before any file" with scenarios {
+  value = each("1.000001V", "5%", "-0.000001V", "0.3", "300mV", "0.0000001V", "1e-1V", "V", "")
+  with_tool(() => {
+    expect run_command("--tolerance={value} {each("", "missing")}", input: near_signals)
+      == refused("--tolerance has to be a voltage from 0V to 1V, such as 0.3V")
+  })
+}
+
+test "so is a second tolerance, or one with no value" with scenarios {
+  (arguments, message) = each(
+    ("--tolerance 0V --tolerance 0V power radio", "--tolerance was given twice"),
+    ("--tolerance=0.3V power radio --tolerance=1V", "--tolerance was given twice"),
+    ("power radio --tolerance", "--tolerance needs a value"),
+  )
+  with_tool(() => {
+    run = run_command(arguments)
+    expect run.exit_code == 2 and run.stdout == "" and run.stderr.contains(message)
+  })
+}
+
+test "a tolerance doesn't hide two supply voltages on one contact" with scenarios {
+  input = picture("Power", "H1", "V supply 3.3V") + picture("OBC", "H1", "V load 3V")
+  with_tool(() => {
+    write_file("plan.txt", "connector: H1\npins: 2\n1 V 3V3\n2 GND 0V\n")
+    run = run_command("--tolerance 0.3V {each("", "--plan plan.txt")}", input: input)
+    expect run.exit_code == 1
+    expect run.stdout.lines().last_items(3) == [
+      "H1 pin 1: mismatched voltages: Power (V supply 3.3V), OBC (V load 3V)",
+      "",
+      "1 problem found.",
+    ]
+  })
+}

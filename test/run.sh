@@ -42,3 +42,4 @@ expect_exit 0 "$PROGRAM" --help
 expect_text out usage
 expect_text out '--plan FILE'
 expect_text out '29-30,32 GND 0V required'
+expect_text out '--tolerance VOLTS'
