@@ -940,3 +940,181 @@ test "a tolerance doesn't hide two supply voltages on one contact" with scenario
     ]
   })
 }
+
+test "any two voltages that are further apart than the tolerance are reported" with scenarios {
+  input = """
+    board: Power
+    connector: H1
+    view: top
+       5V supply 5V  * o  GND
+        SDA io 3.3V  o o  SCL io 3.3V
+    3V3 supply 3.3V  o o  OK out 3.3V
+
+    board: OBC
+    connector: H1
+    view: top
+      VDD load 3.3V  * o  GND
+          SDA io 3V  o o  SCL io 3V
+           EN in 3V  o o  OK in 2.999999V
+
+    board: Radio
+    connector: H1
+    view: underside
+             GND  o *  NC
+    SCL io 3.15V  o o  SDA io 3.6V
+              NC  o o  NC
+    """
+  stdout = """
+    Connector H1
+    Pin  Power            OBC              Radio
+    ! 1  5V supply 5V     VDD load 3.3V    NC
+      2  GND              GND              GND
+    ! 3  SDA io 3.3V      SDA io 3V        SDA io 3.6V
+      4  SCL io 3.3V      SCL io 3V        SCL io 3.15V
+      5  3V3 supply 3.3V  EN in 3V         NC
+    ! 6  OK out 3.3V      OK in 2.999999V  NC
+
+    H1 pin 1: mismatched voltages: Power (5V supply 5V), OBC (VDD load 3.3V)
+    H1 pin 3: mismatched voltages: Power (SDA io 3.3V), OBC (SDA io 3V), Radio (SDA io 3.6V)
+    H1 pin 6: mismatched voltages: Power (OK out 3.3V), OBC (OK in 2.999999V)
+
+    3 problems found.
+
+    """
+  with_tool(() => {
+    expect run_command("--tolerance 0V3", input: input) == CommandResult { exit_code: 1, stdout }
+  })
+}
+
+test "a tolerance doesn't hide 0V, a sign, competing outputs or an unsupplied input"
+    with scenarios {
+  input = """
+    board: OBC
+    connector: H1
+    view: top
+              GND  * o  TX out -12V
+    BIAS out -12V  o o  CLK out 3V
+        IRQ in 3V  o o  SENSE out 0V
+
+    board: Payload
+    connector: H1
+    view: top
+      REF io 0.2V  * o  RX in -11V
+      BIAS in 12V  o o  CLK out 3.3V
+      IRQ in 3.3V  o o  SENSE in 0.1V
+    """
+  stdout = """
+    Connector H1
+    Pin  OBC            Payload
+    ! 1  GND            REF io 0.2V
+      2  TX out -12V    RX in -11V
+    ! 3  BIAS out -12V  BIAS in 12V
+    ! 4  CLK out 3V     CLK out 3.3V
+    ! 5  IRQ in 3V      IRQ in 3.3V
+    ! 6  SENSE out 0V   SENSE in 0.1V
+
+    H1 pin 1: mismatched voltages: OBC (GND), Payload (REF io 0.2V)
+    H1 pin 3: mismatched voltages: OBC (BIAS out -12V), Payload (BIAS in 12V)
+    H1 pin 4: competing outputs: OBC (CLK out 3V), Payload (CLK out 3.3V)
+    H1 pin 5: unsupplied input: OBC (IRQ in 3V), Payload (IRQ in 3.3V)
+    H1 pin 6: mismatched voltages: OBC (SENSE out 0V), Payload (SENSE in 0.1V)
+
+    5 problems found.
+
+    """
+  with_tool(() => {
+    expect run_command("--tolerance 1V", input: input) == CommandResult { exit_code: 1, stdout }
+  })
+}
+
+test "a pin has to be near its row of the plan, and near the other pins too" with scenarios {
+  plan = """
+    connector: H1
+    pins: 6
+    1 5V 5V
+    2 GND 0V required
+    3 SDA 3V3
+    4 SCL 3V3
+    5 IRQ 3V3
+    6 SYNC 3V3
+    """
+  input = """
+    board: OBC
+    connector: H1
+    view: top
+    5V supply 5V  * o  GND
+       SDA io 3V  o o  SCL io 3V
+       IRQ in 3V  o o  SYNC out 3V
+
+    board: Radio
+    connector: H1
+    view: underside
+             GND  o *  5V load 5V
+     SCL io 3.6V  o o  SDA io 3.3V
+     CLK in 3.3V  o o  IRQ out 2.9V
+    """
+  stdout = """
+    Connector H1
+    Pin  Plan             OBC           Radio
+      1  5V 5V            5V supply 5V  5V load 5V
+      2  GND 0V required  GND           GND
+      3  SDA 3.3V         SDA io 3V     SDA io 3.3V
+    ! 4  SCL 3.3V         SCL io 3V     SCL io 3.6V
+    ! 5  IRQ 3.3V         IRQ in 3V     IRQ out 2.9V
+    ! 6  SYNC 3.3V        SYNC out 3V   CLK in 3.3V
+
+    H1 pin 4: mismatched voltages: OBC (SCL io 3V), Radio (SCL io 3.6V)
+    H1 pin 5: off plan (IRQ 3.3V): Radio (IRQ out 2.9V)
+    H1 pin 6: off plan (SYNC 3.3V): Radio (CLK in 3.3V)
+
+    3 problems found.
+
+    """
+  with_tool(() => {
+    write_file("plan.txt", plan)
+    expect run_command("--tolerance 0.3V --plan plan.txt", input: input)
+      == CommandResult { exit_code: 1, stdout }
+  })
+}
+
+test "a board that matches the plan backward within the tolerance gets the hint" with scenarios {
+  plan = """
+    connector: H1
+    pins: 4
+    1 SDA 3V3
+    4 SCL 3V3
+    """
+  input = """
+    board: OBC
+    connector: H1
+    view: top
+    SDA io 3.3V  * o  NC
+             NC  o o  SCL io 3.3V
+
+    board: Camera
+    connector: H1
+    view: top
+    SCL io 3V  * o  NC
+           NC  o o  SDA io 3V
+    """
+  stdout = """
+    Connector H1
+    Pin  Plan      OBC          Camera
+    ! 1  SDA 3.3V  SDA io 3.3V  SCL io 3V
+      2  spare     NC           NC
+      3  spare     NC           NC
+    ! 4  SCL 3.3V  SCL io 3.3V  SDA io 3V
+
+    H1 pin 1: off plan (SDA 3.3V): Camera (SCL io 3V)
+    H1 pin 4: off plan (SCL 3.3V): Camera (SDA io 3V)
+    H1: Camera matches the plan backward, so check its marker
+
+    2 problems found.
+
+    """
+  with_tool(() => {
+    write_file("plan.txt", plan)
+    expect run_command("--tolerance 0.3V --plan plan.txt", input: input)
+      == CommandResult { exit_code: 1, stdout }
+  })
+}
