@@ -5,6 +5,7 @@ import unicode
 import ./labels { Label, Role, Volts }
 import ./pictures
 import ./plans
+import ./problems { Tolerance }
 import ./report { Report }
 
 // What a plan says of one pin.
@@ -58,6 +59,16 @@ fn make_picture(board: Str, section: Planned, edit rng: Rng) -> Drawn {
   Drawn { board, connector: any_case(section.connector, edit rng), pins }
 }
 
+// Moves some of the signals off their voltages, to either side of a tolerance's limit.
+fn drift(edit picture: Drawn, edit rng: Rng) {
+  steps: List<Volts> = [0.000001, -0.15, 0.3, -0.3, 0.300001, 1, -1.000001]
+  for edit label in picture.pins {
+    if label.role is :bus(volts) and rng.below(3) == 0 {
+      label.role = :bus(volts + pick(steps, edit rng))
+    }
+  }
+}
+
 fn shown(allowed: Allowed?) -> Text {
   row = allowed else return "spare"
   volts = if row.volts == 0 { "0V" } else if row.volts > 0 { "3.3V" } else { "-3.3V" }
@@ -104,7 +115,7 @@ fn draw(picture: Drawn, edit rng: Rng) -> Text {
     + "view: {if is_underside { "underside" } else { "top" }}\n{rows.join("\n")}\n"
 }
 
-fn is_off(label: Label, allowed: Allowed?) -> Bool {
+fn is_off(label: Label, allowed: Allowed?, tolerance: Tolerance) -> Bool {
   volts: Volts = match label.role {
     :unconnected => return allowed?.is_required == true
     :ground => 0
@@ -112,15 +123,22 @@ fn is_off(label: Label, allowed: Allowed?) -> Bool {
   }
 
   row = allowed else return true
-  row.volts != volts or not row.names.any(name => name.equals_no_case_ascii(label.name))
+  allowance: Volts = if volts == 0 or row.volts == 0 { 0 } else { tolerance }
+  (row.volts - volts).abs() > allowance
+    or not row.names.any(name => name.equals_no_case_ascii(label.name))
 }
 
-fn count_off(pins: [Label], section: Planned) -> Int {
-  List.filled_by(pins.size, at => is_off(pins[at], section.pins[at])).count(it => it)
+fn count_off(pins: [Label], section: Planned, tolerance: Tolerance) -> Int {
+  List.filled_by(pins.size, at => is_off(pins[at], section.pins[at], tolerance)).count(it => it)
 }
 
 // Returns one connector's table and problems, and how many problems there are.
-fn expected_section(group: [Drawn], plan: [Planned], unplanned: [Str]) -> (Text, Int) {
+fn expected_section(
+  group: [Drawn],
+  plan: [Planned],
+  unplanned: [Str],
+  tolerance: Tolerance,
+) -> (Text, Int) {
   (name, size) = (group[0].connector, group[0].pins.size)
   var lines = unplanned.filter(it => it.starts_with("{name} meets nothing")).map(it => "{it}")
   var matching: Planned? = none
@@ -139,7 +157,7 @@ fn expected_section(group: [Drawn], plan: [Planned], unplanned: [Str]) -> (Text,
     if matching is some(section) {
       cells.push(shown(section.pins[at]))
       off = group
-        .filter(it => is_off(it.pins[at], section.pins[at]))
+        .filter(it => is_off(it.pins[at], section.pins[at], tolerance))
         .map(it => "{it.board} ({it.pins[at].written()})")
       if not off.is_empty() {
         found.push("{prefix}off plan ({cells[0]}): {off.join(", ")}")
@@ -154,7 +172,8 @@ fn expected_section(group: [Drawn], plan: [Planned], unplanned: [Str]) -> (Text,
   count = lines.size
   for it in group {
     section = matching else break
-    if count_off(it.pins, section) > 0 and count_off(it.pins.reversed(), section) == 0 {
+    if count_off(it.pins, section, tolerance) > 0
+        and count_off(it.pins.reversed(), section, tolerance) == 0 {
       lines.push("{name}: {it.board} matches the plan backward, so check its marker")
     }
   }
@@ -166,10 +185,15 @@ fn paragraph(lines: [Text]) -> Text {
   if lines.is_empty() { "" } else { "{lines.join("\n")}\n\n" }
 }
 
-fn expected_report(all: [Drawn], plan: [Planned], unplanned: [Str]) -> Report {
+fn expected_report(
+  all: [Drawn],
+  plan: [Planned],
+  unplanned: [Str],
+  tolerance: Tolerance,
+) -> Report {
   var text = "", count = 0
   for _, group in all.group_by(it => it.connector.lower_ascii()) {
-    (section, problems) = expected_section(group, plan, unplanned)
+    (section, problems) = expected_section(group, plan, unplanned, tolerance)
     text.add(section)
     count += problems
   }
@@ -193,8 +217,8 @@ fn expected_report(all: [Drawn], plan: [Planned], unplanned: [Str]) -> Report {
   }
 }
 
-test "a plan adds just the problems and hints that the rules give" (seed: u32) {
-  var rng = random.new(seed), plan = List<Planned>(), all = List<Drawn>()
+fn make_stack(edit rng: Rng) -> (List<Planned>, List<Drawn>) {
+  var plan = List<Planned>(), all = List<Drawn>()
   for number in 0..1 + rng.below(3) {
     section = make_section("H{number}", edit rng)
     var boards: List<Text> = ["A", "B", "C", "D"]
@@ -210,8 +234,28 @@ test "a plan adds just the problems and hints that the rules give" (seed: u32) {
 
   rng.shuffle(edit plan)
   rng.shuffle(edit all)
+  (plan, all)
+}
+
+fn compare_with_model(plan: [Planned], all: [Drawn], tolerance: Tolerance, edit rng: Rng) {
   read = pictures.read_all("f", all.map(it => draw(it, edit rng)).join(""))
   agreed = plans.read(plan.map(it => write_section(it, edit rng)).join(""))
-  unplanned = report.check(read).text
-  expect report.check(read, agreed) == expected_report(all, plan, unplanned.lines())
+  unplanned = report.check(read, none, tolerance).text
+  expect report.check(read, agreed, tolerance)
+    == expected_report(all, plan, unplanned.lines(), tolerance)
+}
+
+test "a plan adds just the problems and hints that the rules give" (seed: u32) {
+  var rng = random.new(seed)
+  (plan, all) = make_stack(edit rng)
+  compare_with_model(plan, all, 0, edit rng)
+}
+
+test "and so it does with a tolerance, on boards whose voltages drift" (seed: u32) {
+  var rng = random.new(seed)
+  (plan, exact) = make_stack(edit rng)
+  var all = copy exact
+  for edit picture in all { drift(edit picture, edit rng) }
+  tolerances: List<Tolerance> = [0, 0.15, 0.3, 1]
+  compare_with_model(plan, all, pick(tolerances, edit rng), edit rng)
 }

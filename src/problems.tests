@@ -1,3 +1,5 @@
+import random
+
 // Takes the roles on a contact, and returns each of its problems with the pins involved.
 fn found(roles: [Role], tolerance: Tolerance = 0) -> Text {
   contact = roles.map(role => Label { name: "P", role })
@@ -78,4 +80,33 @@ test "the largest voltages are compared without overflow" {
   expect found([:bus(high), :bus(each(low, -1))], each(0, 1)) == "mismatched voltages [0, 1]"
   expect found([:bus(high), :bus(high - 1)], 1) == ""
   expect found([:bus(low + 1), :bus(low)], 1) == ""
+}
+
+// The ticket's rule for two pins, and SPEC.md's for two supply voltages. These are in tenths of a
+// volt.
+fn clash(a: (Str, Int), b: (Str, Int), tolerance: Int) -> Bool {
+  is_exact = a.1 == 0 or b.1 == 0 or [a.0, b.0].all(role => role == "supply" or role == "load")
+  (a.1 - b.1).abs() > if is_exact { 0 } else { tolerance }
+}
+
+test "a mismatch is found just if some pair clashes, and nothing else changes" (seed: u32) {
+  var rng = random.new(seed)
+  (middle, tenths) = ([0, 2, 33, -120][rng.below(4)], rng.below(11))
+  tolerance: Tolerance = Volts.units(tenths * 100_000)
+  roles = ["supply", "load", "out", "in", "io", "io"]
+  pins = List.filled_by(rng.below(6), _ => (roles[rng.below(6)], middle + rng.below(9) - 4))
+  var contact = pins.map(((role, level)) => {
+    labels.parse(["P", role, labels.volts_text(Volts.units(level * 100_000))])
+  })
+
+  contact.push(Label { name: "NC", role: :unconnected })
+  rng.shuffle(edit contact)
+  is_mismatched = pins.any(a => pins.any(b => clash(a, b, tenths)))
+  expect culprits(:voltage_mismatch, contact, tolerance)
+    == List
+      .filled_by(contact.size, at => at)
+      .filter(at => is_mismatched and contact[at].name == "P")
+
+  other = each(Problem.competing_outputs, Problem.unsupplied_input)
+  expect culprits(other, contact, tolerance) == culprits(other, contact, 0)
 }
