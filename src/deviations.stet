@@ -139,3 +139,14 @@ pub proof fn a_required_ground_is_there(
   claim label.role is not :unconnected
   claim if label.role is :supply(volts) | :load(volts) { volts == 0 }
 }
+
+// A wider tolerance never puts a pin off plan.
+pub proof fn a_tolerance_adds_no_deviation(
+  label: Label,
+  planned: Frozen<Row>?,
+  narrow: Tolerance,
+  wide: Tolerance,
+) {
+  require narrow <= wide, obeys(label, planned, narrow)
+  claim obeys(label, planned, wide)
+}

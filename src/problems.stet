@@ -172,15 +172,50 @@ pub proof fn a_clean_supply_does_no_harm(
     or role == :unconnected
 }
 
-// Nor may either of two pins that declare different supply voltages go unnamed.
+// Two supply voltages that differ at all, or any two voltages that are beyond the tolerance.
+pub spec fn must_be_reported(a: Role, b: Role, tolerance: Tolerance) -> Bool {
+  (a is :supply(x) | :load(x) and b is :supply(y) | :load(y) and x != y)
+    or (a is not :unconnected
+      and b is not :unconnected
+      and (declared(a).units - declared(b).units).abs() > tolerance.units)
+}
+
+// Neither of two such pins may go unnamed, wherever they are on the contact.
 pub proof fn both_sides_are_involved(contact: [Label], a: Int, b: Int, tolerance: Tolerance) {
   require 0 <= a < contact.size, 0 <= b < contact.size
-  require contact[a].role is :supply(x) | :load(x)
-    and contact[b].role is :supply(y) | :load(y)
-    and x != y
+  require must_be_reported(contact[a].role, contact[b].role, tolerance)
   claim has(contact, :voltage_mismatch, tolerance)
   claim involved(contact, :voltage_mismatch, tolerance).has(a)
     and involved(contact, :voltage_mismatch, tolerance).has(b)
 
   prove range_list(0, contact.size)[a] == a and range_list(0, contact.size)[b] == b
+}
+
+// A wider tolerance never adds a problem, and one that remains is about the same pins.
+pub proof fn a_tolerance_adds_no_problem(
+  contact: [Label],
+  problem: Problem,
+  narrow: Tolerance,
+  wide: Tolerance,
+) {
+  require narrow <= wide, has(contact, problem, wide)
+  claim has(contact, problem, narrow)
+  claim involved(contact, problem, wide) == involved(contact, problem, narrow)
+}
+
+// Competing outputs and unsupplied inputs don't depend on it at all.
+pub proof fn a_tolerance_only_affects_voltages(
+  contact: [Label],
+  problem: Problem,
+  tolerance: Tolerance,
+) {
+  require problem is not :voltage_mismatch
+  claim culprits(problem, contact, tolerance) == culprits(problem, contact, 0)
+}
+
+// With 0V, voltages match just if they're equal.
+pub proof fn no_tolerance_is_exact(a: Role, b: Role) {
+  require a is not :unconnected, b is not :unconnected
+  claim disagree(a, b, 0) == (declared(a) != declared(b))
+  claim are_near(declared(a), declared(b), 0) == (declared(a) == declared(b))
 }

@@ -188,7 +188,14 @@ fn add_joint(edit text: Text, joint: Joint, plan: Plan?, tolerance: Tolerance) -
 
   prove every pin in 0..joint.pin_count() { joint.contact(pin) == meeting(joint.pictures, pin) }
   prove shows_problems(text, joint.pictures, tolerance)
-  prove if plan is some(agreed) { shows_deviations(text, joint.pictures, agreed, tolerance) }
+  prove if plan is some(agreed) and disagreement(joint.pictures[0], agreed) is some(line) {
+    has_line(text, line)
+  }
+
+  if plan is some(agreed) {
+    proof deviations_are_shown(text, joint, agreed, section, found, tolerance)
+  }
+
   proof no_findings_means_no_problems(joint, section, found, tolerance)
   prove if plan is some(agreed) {
     deviations.is_planned(joint.pictures, agreed, tolerance)
@@ -517,9 +524,9 @@ spec fn mention(picture: Picture, pin: Int) -> [u8] {
   picture.board.bytes + " (".bytes + label_on(picture, pin).written().bytes + ")".bytes
 }
 
-// Whatever the rules are, two supply voltages on one contact are printed as a mismatch, on a line
-// that has the pin's number, both boards and both labels.
-pub proof fn a_supply_mismatch_is_printed(
+// Whatever the rules are, two supply voltages on one contact are printed as a mismatch, and so are
+// any two beyond the tolerance. The line has the pin's number, both boards and both labels.
+pub proof fn a_mismatch_is_printed(
   all: [Picture],
   plan: Plan?,
   a: Picture,
@@ -529,9 +536,7 @@ pub proof fn a_supply_mismatch_is_printed(
 ) {
   require all.has(a), all.has(b), stack.connector_key(a) == stack.connector_key(b)
   require stack.fit_together(all), 0 <= pin < a.pinout.pins.size, pin < b.pinout.pins.size
-  require a.pinout.pins[pin].role is :supply(x) | :load(x)
-    and b.pinout.pins[pin].role is :supply(y) | :load(y)
-    and x != y
+  require problems.must_be_reported(a.pinout.pins[pin].role, b.pinout.pins[pin].role, tolerance)
 
   spec group = stack.pictures_of(all, stack.connector_key(a))
   spec culprits = problems.involved(meeting(group, pin), :voltage_mismatch, tolerance)

@@ -102,6 +102,29 @@ spec fn lists(found: [Finding], pin: Int, title: Str, culprits: [Int]) -> Bool {
   }
 }
 
+proof fn deviations_are_shown(
+  text: [u8],
+  joint: Joint,
+  plan: Plan,
+  section: read Section?,
+  found: [Finding],
+  tolerance: Tolerance,
+) {
+  require identical(section, matching_section(joint, plan))
+  require if disagreement(joint.pictures[0], plan) is some(line) { has_line(text, line) }
+  require every pin in 0..joint.pin_count() {
+    lists_all(found, pin, joint.contact(pin), section, tolerance)
+  }
+
+  require every finding in found {
+    has_line(text, line_for(joint.pictures, finding.pin, finding.title, finding.culprits))
+  }
+
+  claim shows_deviations(text, joint.pictures, plan, tolerance)
+
+  prove every pin in 0..joint.pin_count() { joint.contact(pin) == meeting(joint.pictures, pin) }
+}
+
 proof fn no_findings_means_no_problems(
   joint: Joint,
   section: read Section?,
