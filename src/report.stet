@@ -140,7 +140,6 @@ fn of(joints: [Joint], joined: [Group], plan: Plan?, tolerance: Tolerance) -> Re
     invariant every done in joints[..at] { shows_all(text, done.pictures, plan, tolerance) }
     invariant at == 0 or text.ends_with("\n")
     invariant (count == 0) == every done in joints[..at] { passes(done, plan, tolerance) }
-    invariant count >= 0
 
     spec before = text
     count += add_joint(edit text, joint, plan, tolerance)
@@ -188,9 +187,6 @@ fn add_joint(edit text: Text, joint: Joint, plan: Plan?, tolerance: Tolerance) -
 
   prove every pin in 0..joint.pin_count() { joint.contact(pin) == meeting(joint.pictures, pin) }
   prove shows_problems(text, joint.pictures, tolerance)
-  prove if plan is some(agreed) and disagreement(joint.pictures[0], agreed) is some(line) {
-    has_line(text, line)
-  }
 
   if plan is some(agreed) {
     proof deviations_are_shown(text, joint, agreed, section, found, tolerance)
