@@ -3,7 +3,7 @@
 Reads text pictures of two-row connectors, drawn from either side of a board and turned any way, and
 shows which pins meet when the boards are stacked. It flags mismatched voltages, competing outputs
 and inputs that nothing supplies. With `--plan FILE`, it also checks the boards against an agreed
-pin plan.
+pin plan. With `--tolerance VOLTS`, it lets nearly equal voltages pass.
 
     stet build
     tmp/main examples/satellite.txt
@@ -81,8 +81,27 @@ Every pin needs a label, which is a one-word name, a role and usually a voltage 
 | `AGND ground`, or just `GND` | is at 0V | |
 | `SPARE nc`, or just `NC` | isn't connected on this board | |
 
-All the pins on a contact, apart from `nc`, must have the same voltage. Names aren't compared between
-boards, so use a plan, or read the table to see that SDA meets SDA.
+All the pins on a contact, apart from `nc`, must have the same voltage, unless you give a tolerance.
+Names aren't compared between boards, so use a plan, or read the table to see that SDA meets SDA.
+
+## Letting nearly equal voltages pass
+
+    tmp/main --tolerance 0.3V boards.txt
+
+The tolerance is written like a label's voltage, and is from 0V, which is the default, to 1V. Any other
+value is refused, and so is a second `--tolerance`.
+
+Two voltages match if they differ by no more than that, exactly. With 0.3V, 3V matches 3.3V, but
+2.999999V and -3.3V don't. Every two voltages on a contact have to match, so 3V, 3.3V and 3.6V together
+are mismatched. With a plan, a pin's voltage has to match its row's in the same way, also for the hint
+about a backward picture. The report shows each voltage as it's declared, and doesn't mention the
+tolerance.
+
+Whatever the tolerance is:
+- 0V, which includes ground, only matches 0V.
+- **The `supply` and `load` pins on one contact must all have the same voltage.** So `supply 3.3V` can
+  meet `in 3V`, but it's reported if it meets `load 3V`.
+- Competing outputs and unsupplied inputs are still reported.
 
 ## One run checks one stack
 
@@ -117,7 +136,8 @@ pictures, and case doesn't matter. Any other line is refused, and so is a pin or
 listed twice.
 
 A board's pin is off plan if:
-- it's connected, and is spare, has none of the allowed names, or has another voltage (ground is 0V); or
+- it's connected, and is spare, has none of the allowed names, or has a voltage that doesn't match the
+  row's (ground is 0V); or
 - it's `nc`, whatever its name, and is required.
 
 The table gets a `Plan` column, and each of these lines is one more problem:
@@ -165,13 +185,16 @@ Proved, about the stack:
   corner. With two or four pins, nothing does.
 - Each problem that's there gets a line in the report, whatever else is wrong. The line gives the
   connector, the pin's number, and just the boards and labels that are involved. So two supply voltages
-  on one contact are always printed as a mismatch that names both boards.
+  on one contact are always printed as a mismatch that names both boards, whatever the tolerance. So are
+  any two voltages on a contact that are further apart than the tolerance, in any order of the boards.
 - Without a plan, a stack is clean exactly when no contact has a problem, every connector is on at least
   two boards, and every board is joined to every other, directly or through other boards.
 - If two boards aren't joined, though each is joined to some other board, the line about separate stacks
   is printed. It's never written for boards that are all joined, in whatever order their pictures come.
-- On a contact with no problem, a live supply only meets loads and inputs of its own voltage, and
-  unconnected pins.
+- On a contact with no problem, a live supply only meets loads of its own voltage, inputs that are
+  within the tolerance of it and aren't 0V, and unconnected pins.
+- A wider tolerance never gives a contact another problem, or puts a pin off plan. With 0V, voltages only
+  match if they're equal. Competing outputs and unsupplied inputs don't depend on the tolerance.
 - A stack is only judged if every file was read, and no picture that was read is left out. The check
   only ends with 0 or 1 if the whole report was printed, and 0 means that it's clean.
 
@@ -182,7 +205,8 @@ Proved, about a plan once it has been read:
   stacks get the same line, whatever the plan is.
 - A connector that isn't in the plan, has another size or is on no board gets its line. On any other,
   so does each contact with off-plan pins, and the line names just those boards.
-- What's off plan depends only on the pins and their order, which redrawing a connector doesn't change.
+- What's off plan depends only on the tolerance, and on the pins and their order, which redrawing a
+  connector doesn't change.
 - On a contact with no pin off plan, no board leaves out a required ground or has a live supply there.
   If the row allows one name, all the connected pins have the same name.
 
@@ -198,7 +222,7 @@ Only tested:
 - Which names of boards and connectors count as the same, and so which pictures are compared.
 - The wording of the line about separate stacks, which names it lists, and their order and spelling.
 - The pin table, the count of problems, that the report has no other lines, the messages for refused
-  input, and the command line.
+  input, and the command line, including how `--tolerance` is read and passed on.
 
 The tests draw generated stacks in all eight ways, with the marker on either side, uneven spacing, wide
 characters and outlines. They damage those pictures, and expect each to be read or refused just as a
@@ -206,8 +230,9 @@ separate, plain reader does it. Voltages are compared with a plain reader too, o
 every word of up to five characters from a small alphabet. Other tests put invisible characters,
 comments and outlines around names, put dashes among a label's words, and join files. Boards are wired
 up at random and shuffled, and their whole report is compared with a slow search's. Random plans,
-with boards that mostly follow them, are checked against a slow model. Scripts run stacks of 400,000
-contacts and of 20,000 boards, and a chain of 20,000 boards in four orders and with a plan.
+with boards that mostly follow them, are checked against a slow model, with and without a tolerance,
+and so are the voltages on random contacts. Scripts run stacks of 400,000 contacts and of 20,000 boards,
+a chain of 20,000 boards in four orders and with a plan, and 20,000 voltages on one contact.
 
 Checked at run time, where a bug would stop the program: a line's words are in order from the left, and
 a drawing is a rectangle that's two pins wide.
