@@ -166,49 +166,52 @@ connector isn't reported if two others have it, even if its pins are required.
 
 ## What's proved, and what's tested
 
-The proofs begin once a picture's lines have been split into words, with the columns of each.
+The proofs begin once a picture's lines have been split into words, with the columns of each. The rules
+about voltages take each value as it was read. **Reading the value of `3.3V` or `3V3` is only tested.**
 
 Proved, about one picture:
 - If a drawing is accepted, every word in it is a pin, or is in the label of exactly one pin: the one
   on its side of the row, or the only one whose column it covers. The markers are the pins drawn as `*`.
 - Words make a label exactly when they have one of the forms in the table above, with none left
-  over. A voltage other than 0V is negative exactly when its word begins with `-`. Its value is only
-  proved to be exact when it's written with all six places, as `-12.000000V` or `-12V000000`.
+  over.
+- A voltage other than 0V is negative exactly when it begins with `-`. One that's written with all six
+  places, as `-12.000000V` or `-12V000000`, is read exactly.
 - A drawing is given an orientation exactly when it has a view and just one marker, in a corner.
 - Drawing a connector from the other side, or turning it, gives the same pins in the same order, and
   each label ends up on exactly one of them.
 
 Proved, about the stack:
 - Pictures are accepted exactly when those of each connector are from different boards, have the same
-  number of pins, and aren't mirror images. With more than four pins, either a wrong view or a mirrored
-  footprint makes a mirror image, but both together don't. Nor does a marker in the diagonally opposite
-  corner. With two or four pins, nothing does.
+  number of pins, and aren't mirror images of each other.
+- With more than four pins, a wrong view or a mirrored footprint turns a picture into its mirror image.
+  The slips listed under "Drawing a picture" don't, so they aren't refused.
 - Each problem that's there gets a line in the report, whatever else is wrong. The line gives the
-  connector, the pin's number, and just the boards and labels that are involved. So two supply voltages
-  on one contact are always printed as a mismatch that names both boards, whatever the tolerance. So are
-  any two voltages on a contact that are further apart than the tolerance, in any order of the boards.
+  connector, the pin's number, and just the boards and labels that are involved.
+- Two voltages on a contact are always printed as a mismatch if they're further apart than the tolerance.
+  So are those of `supply` or `load` pins that differ at all. The line names both boards, in whatever
+  order the boards come.
 - Without a plan, a stack is clean exactly when no contact has a problem, every connector is on at least
   two boards, and every board is joined to every other, directly or through other boards.
 - If two boards aren't joined, though each is joined to some other board, the line about separate stacks
   is printed. It's never written for boards that are all joined, in whatever order their pictures come.
-- On a contact with no problem, a live supply only meets loads of its own voltage, inputs that are
-  within the tolerance of it and aren't 0V, and unconnected pins.
+- On a contact with no problem, a live supply (one that isn't 0V) only meets loads of its own voltage,
+  inputs that are within the tolerance of it and aren't 0V, and unconnected pins.
 - A wider tolerance never gives a contact another problem, or puts a pin off plan. With 0V, voltages only
   match if they're equal. Competing outputs and unsupplied inputs don't depend on the tolerance.
-- A stack is only judged if every file was read, and no picture that was read is left out. The check
-  only ends with 0 or 1 if the whole report was printed, and 0 means that it's clean.
+- A stack is only judged if every file was read, and no picture that was read is left out.
+- A check only exits with 0 or 1 if the whole report was printed, and 0 means that the stack is clean.
 
 Proved, about a plan once it has been read:
 - With a plan, a stack is clean exactly when it would be without one, its connectors and their sizes are
   the plan's, and no pin is off plan. It's judged by the plan that was named.
-- A plan only adds problems. Every problem of a contact, a connector that meets nothing, and separate
-  stacks get the same line, whatever the plan is.
-- A connector that isn't in the plan, has another size or is on no board gets its line. On any other,
-  so does each contact with off-plan pins, and the line names just those boards.
-- What's off plan depends only on the tolerance, and on the pins and their order, which redrawing a
-  connector doesn't change.
-- On a contact with no pin off plan, no board leaves out a required ground or has a live supply there.
-  If the row allows one name, all the connected pins have the same name.
+- A plan only adds problems. Those that the stack has without it still get the same lines.
+- A connector is reported if it isn't in the plan, has another size, or is planned but on no board.
+- On a connector of the planned size, each contact with off-plan pins gets a line that names just those
+  pins' boards.
+- Redrawing a connector from the other side, or turning it, doesn't change what's off plan.
+- A required ground passes only if every board that has the connector connects that pin, at 0V. Any role
+  will do, so `GND out 0V` passes. **A board that lacks the connector isn't checked for that ground.**
+- If a row allows just one name, its contact passes only if all the connected pins have that name.
 
 Only tested:
 - Reading a plan, which plans are refused, which names of pins count as the same, and how a row is shown.
@@ -217,12 +220,12 @@ Only tested:
 - Splitting a file into pictures, headings, comments and words, counting columns, and noticing a line
   that could be a voltage's sign.
 - That a well-drawn picture is accepted, and that its drawing and its view are oriented together.
-- The value of a voltage as it's usually written, such as `3.3V` or `3V3`, that other words aren't taken
-  for voltages, and how a label is written in the report.
+- That other words aren't taken for voltages, and how a label is written in the report.
 - Which names of boards and connectors count as the same, and so which pictures are compared.
 - The wording of the line about separate stacks, which names it lists, and their order and spelling.
-- The pin table, the count of problems, that the report has no other lines, the messages for refused
-  input, and the command line, including how `--tolerance` is read and passed on.
+- The pin table, that the report has no other lines, and its last line: the count of problems, or
+  `No problems found.`
+- The messages for refused input, and the command line, including how `--tolerance` is read and passed on.
 
 The tests draw generated stacks in all eight ways, with the marker on either side, uneven spacing, wide
 characters and outlines. They damage those pictures, and expect each to be read or refused just as a
