@@ -41,3 +41,68 @@ Settled before, and still able to hide a fault. Each of these gave `No problems 
 - `GND NC` met a 12V supply, since it's an unconnected pin.
 - Both boards had a row that began `# out 3V`. It was skipped, along with its 5V and 12V supplies.
 - Leader lines were skipped, so labels went by their position alone.
+
+## 2027-01-07, a second review of the same code
+
+**One small bug.** It gives a false alarm, and I found no way for it to hide a fault.
+
+### Bug: an ASCII leader line that touches a name becomes part of the name
+Run `tmp/main --plan plan.txt boards.txt`. This is plan.txt:
+
+    connector: H1
+    pins: 2
+    1 GND 0V
+    2 VCC 5V
+
+And this is boards.txt:
+
+    board: Power
+    connector: H1
+    view: top
+    GND * o ----VCC supply 5V
+
+    board: Radio
+    connector: H1
+    view: top
+    GND * o VCC load 5V
+
+- **The right answer** is `No problems found.` and exit code 0. README.md says that leader lines are
+  skipped, and only asks to keep them away from the front of a voltage. Both `---- VCC` and the
+  box-drawing `────VCC` give that answer.
+- **The program** exits with 1, and prints `H1 pin 2: off plan (VCC 5V): Power (----VCC supply 5V)`.
+  `VCC---- supply 5V` is off plan too. Without a plan, the table just shows the wrong name.
+- Where such a line touches something else, as in `o---- VCC`, `---NC` or `5V----`, the picture is
+  refused, and the message doesn't say that a space is needed.
+
+### What I tried, on the built program
+- 2,500 random stacks, with outlines, leader lines, table rules, comments, odd names and words hung
+  anywhere over their pins, one file to a board. Each gave the same report as its plain drawing. With a
+  control character added to a random line, the refusal always gave the right file and line.
+- Pictures as people might draw them: lines that touch words, pin numbers, gaps, overlines, boxed
+  headings, headings below, Markdown fences, merge conflicts, and files joined with no final newline.
+- Odd file names, folders, link loops and FIFOs; 20,000 files with 32 descriptors; a terminal; slow and
+  non-blocking pipes; a closed standard input, and a closed or full standard error.
+- A ruled sideways picture of 200,000 pins, 400 boards with 400 connectors each, 50,000 separate stacks,
+  a plan's row of 100,000 names, and labels of a million words. None took a second.
+
+### More gaps that could hurt, for the owner to decide
+1. **A gap in a connector is closed up without warning.** Pins are paired by count, so uneven spacing
+   is allowed. If two boards each leave out a different pair, the later pins shift. These two, both
+   from the top, are clean, though as they're drawn Power's 12V lands on Radio's ground:
+
+       Power                               Radio
+       GND         VBAT    GND   NC        GND   VBAT  GND           NC
+                   supply                        load
+                   12V                           12V
+       *           o       o     o         *     o     o             o
+       o           o       o     o         o     o     o             o
+       NC          NC      NC    NC        NC    NC    NC            NC
+
+   An empty line in an upright picture does the same. README.md doesn't say to draw a missing pair as `NC`.
+2. **On four pins, pin 2 isn't always the one beside the marker.** With `GND o * V supply 5V` as the first
+   of two rows, seen from the top, `GND` is pin 3. The boards still meet correctly, but a plan that has it as
+   pin 2 is reported as broken. Only NOTES.md gives this numbering, and README.md says "across from it".
+3. **Two boards can be clean with no ground in common,** if one has `GND` only on pin 2 and the other only
+   on pin 4, each meeting `NC`. A plan that allows both grounds passes too, unless one is `required`.
+4. **An overline is skipped like any line.** A sideways `RESET` under `─────`, which is how schematics
+   mark active low, is on plan in a row for plain `RESET`.
