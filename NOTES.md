@@ -55,4 +55,5 @@
 - Pins' names aren't compared between boards. They're only compared with a plan, and otherwise mean nothing, apart from `GND` and `NC` alone. So without a plan `SDA` on `SCL` is clean. `-12V load 12V` is plus 12V, and `GND NC` is an unconnected pin called GND.
 - A line that begins with `#` and a space is a comment, even if it looks like a row. So a row whose first pin is called `#` is skipped.
 - Leader lines aren't followed, so crossed ones don't swap two labels. A wide line above a voltage is a table's rule, and not a sign.
+- Pins are counted, never measured, since spacing also follows the labels' widths. README.md warns that a gap can hide a short.
 - One run checks one stack, and look-alike names aren't guessed at. README.md gives the limit that follows.

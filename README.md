@@ -63,6 +63,11 @@ pins, which can hide a short. So check the view and the marker against the board
 - A marker in the diagonally opposite corner, or with two or four pins, in any wrong corner.
 - A wrong view together with a mirrored marker, since the two mirror images cancel out.
 
+**Pins are counted, never measured, so a gap can hide a short.** Neither spaces nor empty lines stand
+for a pin. If you leave a pair out, the pins after it move up, and two boards that each leave out a
+different pair can be called clean. So draw every position of the header, and label a missing pin `NC`.
+A plan's count of pins catches this slip.
+
 In a sideways picture a label is read downward, and each of its words has to cover the column of
 exactly one pin. Use spaces there, and not tabs. A line that begins with `#` and a space is a comment.
 You can draw outlines and leader lines with `|`, box-drawing characters and runs such as `+--+`. They
@@ -160,6 +165,8 @@ A plan answers these of the warnings above:
 - **A name that two boards misspell alike** is reported, unless it's another planned connector's name.
 - **The three slips that one marker can't reveal** are reported if they put a pin off plan. They still
   go unnoticed if every label lands where the plan allows it too, as on a connector of just grounds.
+- **A pair that every board leaves out of its picture,** or a different pair on each, is reported, since
+  the connector then has fewer pins than the plan's count.
 
 A plan doesn't give roles, or say which boards have a connector. So a board that lacks a whole
 connector isn't reported if two others have it, even if its pins are required.

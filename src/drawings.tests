@@ -23,6 +23,11 @@ test "comments, blank lines and an editor's marks are skipped" {
   expect summary(picture) == "GND, NC / #RESET in 5V, NC [(0, 0)]"
 }
 
+test "an empty line doesn't stand for a pair of pins" {
+  expect summary("GND * o NC\n{each("", "\n", "\n    | |\n")}NC o o GND")
+    == "GND, NC / NC, GND [(0, 0)]"
+}
+
 test "a comment can't hide a row" {
   line_break = each("\r", "\u{b}", "\u{c}", "\u{85}", "\u{2028}", "\u{2029}")
   expect refusal("GND * o NC\n# a note{line_break}V supply 5V o o NC")

@@ -22,7 +22,8 @@ import ./source
 //          TX out 3.3V  o o  NC
 //
 // A view is top or underside. A label is GND, NC, NAME ground, NAME nc, or NAME ROLE VOLTAGE, where
-// ROLE is supply, load, out, in or io.
+// ROLE is supply, load, out, in or io. Pins are counted, never measured, so don't leave a gap for a
+// missing pin: draw it, and label it NC.
 //
 // A plan lists what the teams have agreed, with a section like this one for each connector:
 //

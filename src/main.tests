@@ -1118,3 +1118,87 @@ test "a board that matches the plan backward within the tolerance gets the hint"
       == CommandResult { exit_code: 1, stdout }
   })
 }
+
+test "a gap in a connector is closed up, and only a plan's count shows it" with scenarios {
+  plan = """
+    connector: H1
+    pins: 10
+    1,7 GND 0V
+    5 VBAT 12V
+    """
+  input = """
+    board: Power
+    connector: H1
+    view: top
+    GND         VBAT    GND   NC
+                supply
+                12V
+    *           o       o     o
+    o           o       o     o
+    NC          NC      NC    NC
+
+    board: Radio
+    connector: H1
+    view: top
+    GND   VBAT  GND           NC
+          load
+          12V
+    *     o     o             o
+    o     o     o             o
+    NC    NC    NC            NC
+    """
+  stdout = """
+    Connector H1
+    Pin  Power            Radio
+      1  GND              GND
+      2  NC               NC
+      3  VBAT supply 12V  VBAT load 12V
+      4  NC               NC
+      5  GND              GND
+      6  NC               NC
+      7  NC               NC
+      8  NC               NC
+
+    H1 has 8 pins, but the plan has 10
+
+    1 problem found.
+
+    """
+  with_tool(() => {
+    write_file("plan.txt", plan)
+    expect run_command("--plan plan.txt", input: input) == CommandResult { exit_code: 1, stdout }
+
+    unplanned = run_command("", input: input)
+    expect unplanned.exit_code == 0 and unplanned.stdout.ends_with("No problems found.\n")
+  })
+}
+
+test "with the missing pins drawn as NC, the short is found without a plan" with scenarios {
+  input = """
+    board: Power
+    connector: H1
+    view: top
+    GND   NC    VBAT    GND   NC
+                supply
+                12V
+    *     o     o       o     o
+    o     o     o       o     o
+    NC    NC    NC      NC    NC
+
+    board: Radio
+    connector: H1
+    view: top
+    GND   VBAT  GND     NC    NC
+          load
+          12V
+    *     o     o       o     o
+    o     o     o       o     o
+    NC    NC    NC      NC    NC
+    """
+  with_tool(() => {
+    run = run_command("", input: input)
+    expect run.exit_code == 1
+    expect run.stdout.lines()
+      .has("H1 pin 5: mismatched voltages: Power (VBAT supply 12V), Radio (GND)")
+  })
+}
