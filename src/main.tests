@@ -156,6 +156,16 @@ test "nor does a comment or an outline after the name" with scenarios {
   })
 }
 
+test "a comment or an outline after a board's name doesn't make it a second board" with scenarios {
+  input = picture("Radio", "H1", "VCC supply 3.3V")
+    + picture(each("Radio # rev B", "Radio |"), "H1", "VCC load 3.3V")
+  with_tool(() => {
+    write_file("boards.txt", input)
+    expect run_command("boards.txt")
+      == refused("boards.txt:6: a board's name can't have a comment or an outline beside it")
+  })
+}
+
 test "files that each begin with a byte-order mark can be piped in together" with scenarios {
   with_tool(() => {
     expect run_command("", input: "\u{feff}{power}\r\n\u{feff}{radio}")
