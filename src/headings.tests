@@ -42,7 +42,7 @@ fn Margin.drawn(self) -> Text {
   }
 }
 
-test "blanks beside a connector's name change nothing, and a comment or an outline is refused" (
+test "blanks beside a name change nothing, and a comment or an outline is refused" (
   header: Header,
   first: Sketch,
   second: Sketch,
@@ -50,11 +50,26 @@ test "blanks beside a connector's name change nothing, and a comment or an outli
   after: List<Margin>,
 ) {
   (left, right) = (before.first_items(2), after.first_items(2))
-  written = "{left.map(it => it.drawn()).join("")}H1{right.map(it => it.drawn()).join("")}"
-  text = draw(first, 0, header) + draw(second, 1, header).replace(": H1", ": {written}")
+  name = each("H1", "B1")  // The second picture's connector, and its board.
+  written = "{left.map(it => it.drawn()).join("")}{name}{right.map(it => it.drawn()).join("")}"
+  text = draw(first, 0, header) + draw(second, 1, header).replace(": {name}", ": {written}")
   if (left + right).all(margin => margin is :space | :tab | :invisible(_)) {
     expect check(text) == check(draw_all([first, second], header))
   } else {
     expect check(text) fails Refusal { .. }
+  }
+}
+
+fn is_accepted(board: Str, connector: Str) -> Bool {
+  text = "board: {board}\nconnector: {connector}\nview: top\nGND * o NC"
+  _ = pictures.read_all("f", text) catch _ { return false }
+  true
+}
+
+test "a board may have just the names that a connector may" {
+  pieces = ["", "A", " ", "#", "-", "=", "|", "─", "\u{200b}"]
+  pairs = pieces.flat_map(a => pieces.map(b => "{a}{b}"))
+  for name in pairs.flat_map(a => pairs.map(b => "{a}{b}")) {
+    expect (name, is_accepted(name, "H1")) == (name, is_accepted("A", name))
   }
 }

@@ -90,7 +90,7 @@ fn field(heading: [Row], key: Str) -> Text {
   shown = (row.text.cut(':').1 else "").chars.filter(char => not unicode.is_default_ignorable(char))
   value = unicode.words(shown.map(char => "{char}").join("")).join(" ")
   if value.is_empty() { fail Unreadable {} }
-  if key == "connector" {
+  if key != "view" {
     if value.chars.any(char => char != ' ' and ink_of(char) != :letter)
         or marks_of(value).any(mark => mark.is_stroke or mark.text == "#") {
       fail Unreadable {}
