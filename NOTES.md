@@ -20,6 +20,7 @@
 14. Without `--tolerance`, or with 0V, voltages only match if they're equal, and the two reports are the same.
 15. Voltages on a contact that are further apart than the tolerance are always reported, whatever the order of the boards.
 16. A tolerance never adds a problem.
+17. An accepted picture has no lone `#` or outline in its board's name, or in its connector's.
 
 ## Other rules that a user would notice
 - The first refusal ends the run, and no table is printed. A file with no picture is refused.
@@ -29,7 +30,7 @@
 - Each picture has its own `board:`, `connector:` and `view:` lines, in any order, above its drawing.
 - Case doesn't matter in board and connector names, headings, roles or voltages. A pin is always a small `o`.
 - Invisible characters in a board's or a connector's name, such as a zero-width space, are left out.
-- A connector's name is refused if it has an outline or a lone `#` in it or beside it. `Header #2` is a name.
+- A board's or a connector's name is refused if it has an outline or a lone `#` in it or beside it. `Radio #2`, `Radio #old` and `EPS-2` are names.
 - An input that's tied to ground is reported, as mismatched and unsupplied, since it looks just like a signal that landed on the wrong pin.
 - A voltage is refused if a line, other than an upright bar, comes just before it. In a sideways picture it's also refused if the nearest line above it is no wider than it, and is no higher up than its role. A wider one is a table's rule.
 - A tab is refused in a sideways picture's labels and pins, and in any horizontal line above or among them.

@@ -74,6 +74,9 @@ You can draw outlines and leader lines with `|`, box-drawing characters and runs
 are skipped, so only a label's position says which pin it belongs to. Keep them away from the front of
 a voltage: `VEE load -- 12V` is refused, since the line could be a minus sign.
 
+A board's or a connector's name is refused if it has a comment or an outline beside it, as in
+`board: Radio # rev B` or `board: Radio |`. `Radio #2` and `EPS-2` are names.
+
 Every pin needs a label, which is a one-word name, a role and usually a voltage (`3.3V`, `3V3`, `-12V`):
 
 | Label | The pin | It needs |

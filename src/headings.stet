@@ -12,9 +12,10 @@ pub fn keyword(line: Str) -> Text? {
 pub fn value(line: TextLine) -> Text? {
   seen = visible(try line.text.cut(':').1)
 
-  // As part of the name, it would keep these pins from being compared with the other boards'.
-  if keyword(line.text) == "connector" and source.has_comment_or_outline(seen) {
-    fail line.refusal("a connector's name can't have a comment or an outline beside it")
+  // As part of the name, it would make one board or connector into two.
+  kind = try keyword(line.text)
+  if (kind == "board" or kind == "connector") and source.has_comment_or_outline(seen) {
+    fail line.refusal("a {kind}'s name can't have a comment or an outline beside it")
   }
 
   words = unicode.words(seen)
