@@ -1212,3 +1212,112 @@ test "with the missing pins drawn as NC, the short is found without a plan" with
       .has("H1 pin 5: mismatched voltages: Power (VBAT supply 12V), Radio (GND)")
   })
 }
+
+test "a tolerance doesn't put a wrong power rail on plan" with scenarios {
+  plan = """
+    connector: H1
+    pins: 4
+    1 VCC 3.3V
+    2 GND 0V required
+    3 TX 3.3V
+    4 VIO 3.3V
+    """
+  input = """
+    board: Power
+    connector: H1
+    view: top
+    VCC supply 3.6V * o GND
+    TX out 3V o o VIO supply 3V3
+
+    board: Radio
+    connector: H1
+    view: top
+    VCC load 3.6V * o GND
+    TX in 3.3V o o VIO load 3V
+
+    board: OBC
+    connector: H1
+    view: top
+    VCC in 3.6V * o GND
+    NC o o VIO in 3V
+    """
+  stdout = """
+    Connector H1
+    Pin  Plan             Power            Radio          OBC
+    ! 1  VCC 3.3V         VCC supply 3.6V  VCC load 3.6V  VCC in 3.6V
+      2  GND 0V required  GND              GND            GND
+      3  TX 3.3V          TX out 3V        TX in 3.3V     NC
+    ! 4  VIO 3.3V         VIO supply 3.3V  VIO load 3V    VIO in 3V
+
+    H1 pin 1: off plan (VCC 3.3V): Power (VCC supply 3.6V), Radio (VCC load 3.6V)
+    H1 pin 4: mismatched voltages: Power (VIO supply 3.3V), Radio (VIO load 3V), OBC (VIO in 3V)
+    H1 pin 4: off plan (VIO 3.3V): Radio (VIO load 3V)
+
+    3 problems found.
+
+    """
+  with_tool(() => {
+    write_file("plan.txt", plan)
+    expect run_command("--plan plan.txt --tolerance 0.3V", input: input)
+      == CommandResult { exit_code: 1, stdout }
+  })
+}
+
+test "nor does it let a wrong rail match the plan backward" with scenarios {
+  plan = """
+    connector: H1
+    pins: 6
+    1 VCC 3.3V
+    2 TX 3.3V
+    6 GND 0V
+    """
+  input = """
+    board: Power
+    connector: H1
+    view: top
+    VCC supply 3.3V * o TX out 3V
+    NC o o NC
+    NC o o GND
+
+    board: Radio
+    connector: H1
+    view: top
+    GND * o NC
+    NC o o NC
+    TX in 3V o o VCC load 3V
+
+    board: OBC
+    connector: H1
+    view: top
+    GND * o NC
+    NC o o NC
+    TX in 3V o o VCC load 3.3V
+    """
+  stdout = """
+    Connector H1
+    Pin  Plan      Power            Radio        OBC
+    ! 1  VCC 3.3V  VCC supply 3.3V  GND          GND
+      2  TX 3.3V   TX out 3V        NC           NC
+      3  spare     NC               NC           NC
+      4  spare     NC               NC           NC
+    ! 5  spare     NC               TX in 3V     TX in 3V
+    ! 6  GND 0V    GND              VCC load 3V  VCC load 3.3V
+
+    H1 pin 1: mismatched voltages: Power (VCC supply 3.3V), Radio (GND), OBC (GND)
+    H1 pin 1: off plan (VCC 3.3V): Radio (GND), OBC (GND)
+    H1 pin 5: unsupplied input: Radio (TX in 3V), OBC (TX in 3V)
+    H1 pin 5: off plan (spare): Radio (TX in 3V), OBC (TX in 3V)
+    H1 pin 6: mismatched voltages: Power (GND), Radio (VCC load 3V), OBC (VCC load 3.3V)
+    H1 pin 6: unsupplied input: Radio (VCC load 3V), OBC (VCC load 3.3V)
+    H1 pin 6: off plan (GND 0V): Radio (VCC load 3V), OBC (VCC load 3.3V)
+    H1: OBC matches the plan backward, so check its marker
+
+    7 problems found.
+
+    """
+  with_tool(() => {
+    write_file("plan.txt", plan)
+    expect run_command("--plan plan.txt --tolerance 0.3V", input: input)
+      == CommandResult { exit_code: 1, stdout }
+  })
+}
