@@ -140,6 +140,20 @@ pub proof fn a_required_ground_is_there(
   claim if label.role is :supply(volts) | :load(volts) { volts == 0 }
 }
 
+// Nor may a power rail differ from its row, since the next board will be built to the plan.
+pub proof fn a_wrong_rail_is_off_plan(
+  contact: [Label],
+  row: Frozen<Row>,
+  at: Int,
+  tolerance: Tolerance,
+) {
+  require 0 <= at < contact.size
+  require contact[at].role is :supply(volts) | :load(volts) and volts != row.volts
+  claim culprits(contact, row, tolerance).has(at)
+
+  prove range_list(0, contact.size)[at] == at
+}
+
 // A wider tolerance never puts a pin off plan.
 pub proof fn a_tolerance_adds_no_deviation(
   label: Label,

@@ -59,12 +59,15 @@ fn make_picture(board: Str, section: Planned, edit rng: Rng) -> Drawn {
   Drawn { board, connector: any_case(section.connector, edit rng), pins }
 }
 
-// Moves some of the signals off their voltages, to either side of a tolerance's limit.
+// Moves some of the signals and rails off their voltages, to either side of a tolerance's limit.
 fn drift(edit picture: Drawn, edit rng: Rng) {
   steps: List<Volts> = [0.000001, -0.15, 0.3, -0.3, 0.300001, 1, -1.000001]
   for edit label in picture.pins {
     if label.role is :bus(volts) and rng.below(3) == 0 {
       label.role = :bus(volts + pick(steps, edit rng))
+    } else if label.role is :supply(volts) | :load(volts) and rng.below(2) == 0 {
+      moved = volts + pick(steps, edit rng)
+      label.role = pick([Role.supply(moved), Role.load(moved)], edit rng)
     }
   }
 }
@@ -123,7 +126,8 @@ fn is_off(label: Label, allowed: Allowed?, tolerance: Tolerance) -> Bool {
   }
 
   row = allowed else return true
-  allowance: Volts = if volts == 0 or row.volts == 0 { 0 } else { tolerance }
+  is_signal = label.role is :output(_) | :input(_) | :bus(_)
+  allowance: Volts = if is_signal and volts != 0 and row.volts != 0 { tolerance } else { 0 }
   (row.volts - volts).abs() > allowance
     or not row.names.any(name => name.equals_no_case_ascii(label.name))
 }
