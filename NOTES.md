@@ -1,7 +1,7 @@
 # Notes
 
 ## Open questions about the spec
-- Should `--tolerance` cover supply voltages too? Its ticket says that any two voltages match if they're near enough, but SPEC.md says that differently declared supply voltages on one contact are always reported (rule 4), and the ticket doesn't withdraw that. So the rule is kept: a `supply 3.3V` that meets a `load 3V` is still a mismatch with 0.3V. To let it pass, SPEC.md has to change.
+None.
 
 ## Rules that must always hold
 1. Redrawing a connector from the other side, or turning the picture, never changes which pins meet.
@@ -21,6 +21,7 @@
 15. Voltages on a contact that are further apart than the tolerance are always reported, whatever the order of the boards.
 16. A tolerance never adds a problem.
 17. An accepted picture has no lone `#` or outline in its board's name, or in its connector's.
+18. A `supply` or a `load` that's compared with a row of the plan is off plan if its voltage differs at all, whatever the tolerance.
 
 ## Other rules that a user would notice
 - The first refusal ends the run, and no table is printed. A file with no picture is refused.
@@ -44,14 +45,13 @@
 - A plan's line about the whole connector comes after any `meets nothing`, and before the pins' problems. An off-plan line comes after its contact's other problems, and hints come last. All of these spell the connector as its table does.
 - The lines about planned connectors that no board has come after the tables and anything about separate stacks, in the plan's order and spelling. One empty line follows them all, and then the count.
 - A tolerance goes by the signed difference, so with 1V, -0.3V matches 0.3V, though neither matches 0V.
-- A plan's row isn't a supply. So the tolerance applies between it and any pin, and a `supply 3V` is on plan in a row of 3.3V with 0.3V.
 - A hint isn't a problem, so a tolerance can add one, if it's what lets a picture match backward.
 - A bad `--tolerance` is refused before any file is read.
 
 ### Settled by the owner
 - The marker is one shared corner of the stack, and not each footprint's own pin 1. A mirror image is refused, since a wrong view looks just the same.
 - Every pin passes through every board that has its connector, so the order of the boards doesn't matter, and a contact that's cut at one board can't be described.
-- A label has one voltage, and no range. The one tolerance is for the whole run.
+- A label has one voltage, and no range. The one tolerance is for the whole run, and is for signals: `supply 3.3V` can meet `in 3V`, but not `load 3V`.
 - A picture has one marker, and no second landmark. README.md warns of the slips that this can't reveal.
 - Pins' names aren't compared between boards. They're only compared with a plan, and otherwise mean nothing, apart from `GND` and `NC` alone. So without a plan `SDA` on `SCL` is clean. `-12V load 12V` is plus 12V, and `GND NC` is an unconnected pin called GND.
 - A line that begins with `#` and a space is a comment, even if it looks like a row. So a row whose first pin is called `#` is skipped.

@@ -101,14 +101,15 @@ value is refused, and so is a second `--tolerance`.
 
 Two voltages match if they differ by no more than that, exactly. With 0.3V, 3V matches 3.3V, but
 2.999999V and -3.3V don't. Every two voltages on a contact have to match, so 3V, 3.3V and 3.6V together
-are mismatched. With a plan, a pin's voltage has to match its row's in the same way, also for the hint
-about a backward picture. The report shows each voltage as it's declared, and doesn't mention the
-tolerance.
+are mismatched. With a plan, the voltage of an `out`, `in` or `io` pin has to match its row's in the same
+way. The report shows each voltage as it's declared, and doesn't mention the tolerance.
 
 Whatever the tolerance is:
 - 0V, which includes ground, only matches 0V.
 - **The `supply` and `load` pins on one contact must all have the same voltage.** So `supply 3.3V` can
   meet `in 3V`, but it's reported if it meets `load 3V`.
+- **A `supply` or `load` pin is off plan unless its voltage equals its row's.** The hint about a backward
+  picture goes by the same rules.
 - Competing outputs and unsupplied inputs are still reported.
 
 ## One run checks one stack
@@ -219,6 +220,8 @@ Proved, about a plan once it has been read:
 - On a connector of the planned size, each contact with off-plan pins gets a line that names just those
   pins' boards.
 - Redrawing a connector from the other side, or turning it, doesn't change what's off plan.
+- A `supply` or `load` pin that's compared with a row is off plan if its voltage differs at all, whatever
+  the tolerance.
 - A required ground passes only if every board that has the connector connects that pin, at 0V. Any role
   will do, so `GND out 0V` passes. **A board that lacks the connector isn't checked for that ground.**
 - If a row allows just one name, its contact passes only if all the connected pins have that name.

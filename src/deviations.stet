@@ -46,15 +46,16 @@ fn is_off_plan(label: Label, planned: Frozen<Row>?, tolerance: Tolerance) -> Boo
 
   row = planned else return label.role is not :unconnected
   volts = problems.voltage(label.role) else return row.is_required
-  not problems.voltages_match(volts, row.volts, tolerance) or not row.has_name(label.name)
+  allowance: Tolerance = if problems.carries_power(label.role) { 0 } else { tolerance }
+  not problems.voltages_match(volts, row.volts, allowance) or not row.has_name(label.name)
 }
 
 // The rule again, as what a pin may be. It shares only `pin_key` with the code above.
 pub spec fn obeys(label: Label, planned: Frozen<Row>?, tolerance: Tolerance) -> Bool {
   opaque
   match label.role {
-    :supply(volts) | :load(volts) | :output(volts) | :input(volts) | :bus(volts) =>
-      allows(planned, label.name, volts, tolerance)
+    :supply(volts) | :load(volts) => allows(planned, label.name, volts, 0)
+    :output(volts) | :input(volts) | :bus(volts) => allows(planned, label.name, volts, tolerance)
     :ground => allows(planned, label.name, 0, tolerance)
     :unconnected => not (planned is some(row) and row.is_required)
   }

@@ -17,10 +17,17 @@ test "a connected pin needs an allowed name and the voltage, whatever its role" 
   expect is_off(row, "TX {role} {each("3.300001V", "-3.3V", "0V")}")
 }
 
-test "a pin's voltage may be up to the tolerance from its row's, whatever its role" {
-  role = each("supply", "load", "out", "in", "io")
+test "a signal's voltage may be up to the tolerance from its row's" {
+  role = each("out", "in", "io")
   expect not is_off("1 TX 3V3", "TX {role} {each("3V", "3.6V")}", 0.3)
   expect is_off("1 TX 3V3", "TX {role} {each("2.999999V", "3.600001V", "-3.3V")}", 0.3)
+}
+
+test "a supply or a load needs its row's voltage exactly" {
+  (role, tolerance) = (each("supply", "load"), each(Tolerance(0.3), Tolerance(1)))
+  expect not is_off("1 V 3V3", "V {role} 3.30V", tolerance)
+  volts = each("2.999999V", "3V", "3.299999V", "3.300001V", "3.6V", "3.600001V", "4.2V", "-3.3V")
+  expect is_off("1 V 3V3", "V {role} {volts}", tolerance)
 }
 
 test "a tolerance doesn't excuse a name, a spare or required pin, or a voltage near 0V" {

@@ -939,15 +939,17 @@ test "so is a second tolerance, or one with no value" with scenarios {
 
 test "a tolerance doesn't hide two supply voltages on one contact" with scenarios {
   input = picture("Power", "H1", "V supply 3.3V") + picture("OBC", "H1", "V load 3V")
+  (plan, rest) = each(
+    ("", "\n1 problem"),
+    ("--plan plan.txt", "H1 pin 1: off plan (V 3.3V): OBC (V load 3V)\n\n2 problems"),
+  )
   with_tool(() => {
     write_file("plan.txt", "connector: H1\npins: 2\n1 V 3V3\n2 GND 0V\n")
-    run = run_command("--tolerance 0.3V {each("", "--plan plan.txt")}", input: input)
+    run = run_command("--tolerance 0.3V {plan}", input: input)
     expect run.exit_code == 1
-    expect run.stdout.lines().last_items(3) == [
-      "H1 pin 1: mismatched voltages: Power (V supply 3.3V), OBC (V load 3V)",
-      "",
-      "1 problem found.",
-    ]
+    expect run.stdout.ends_with(
+      "\nH1 pin 1: mismatched voltages: Power (V supply 3.3V), OBC (V load 3V)\n{rest} found.\n"
+    )
   })
 }
 

@@ -35,7 +35,7 @@ pub fn voltage(role: Role) -> Volts? {
 
 fn always_drives(role: Role) -> Bool { role is :supply(_) | :output(_) }
 fn can_drive(role: Role) -> Bool { always_drives(role) or role is :bus(_) }
-fn carries_power(role: Role) -> Bool { role is :supply(_) | :load(_) }
+pub fn carries_power(role: Role) -> Bool { role is :supply(_) | :load(_) }
 
 pub fn voltages_match(a: Volts, b: Volts, tolerance: Tolerance) -> Bool {
   claim result == are_near(a, b, tolerance)
