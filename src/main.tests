@@ -1323,3 +1323,47 @@ test "nor does it let a wrong rail match the plan backward" with scenarios {
       == CommandResult { exit_code: 1, stdout }
   })
 }
+
+test "opposite signs don't match, on a contact or in the plan" with scenarios {
+  plan = """
+    connector: H1
+    pins: 4
+    1 SIG 0.5V
+    2 GND 0V
+    3 BIAS -5V
+    4 REF 0.2V
+    """
+  input = """
+    board: Sensor
+    connector: H1
+    view: top
+    SIG out -0.5V * o GND
+    BIAS out -5V o o REF out -0.2V
+
+    board: OBC
+    connector: H1
+    view: top
+    SIG in 0.5V * o GND
+    BIAS in -4.5V o o REF in -0.2V
+    """
+  stdout = """
+    Connector H1
+    Pin  Plan      Sensor         OBC
+    ! 1  SIG 0.5V  SIG out -0.5V  SIG in 0.5V
+      2  GND 0V    GND            GND
+      3  BIAS -5V  BIAS out -5V   BIAS in -4.5V
+    ! 4  REF 0.2V  REF out -0.2V  REF in -0.2V
+
+    H1 pin 1: mismatched voltages: Sensor (SIG out -0.5V), OBC (SIG in 0.5V)
+    H1 pin 1: off plan (SIG 0.5V): Sensor (SIG out -0.5V)
+    H1 pin 4: off plan (REF 0.2V): Sensor (REF out -0.2V), OBC (REF in -0.2V)
+
+    3 problems found.
+
+    """
+  with_tool(() => {
+    write_file("plan.txt", plan)
+    expect run_command("--plan plan.txt --tolerance 1V", input: input)
+      == CommandResult { exit_code: 1, stdout }
+  })
+}
