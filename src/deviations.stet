@@ -155,6 +155,25 @@ pub proof fn a_wrong_rail_is_off_plan(
   prove range_list(0, contact.size)[at] == at
 }
 
+// Nor may any pin be on the other side of 0V from its row.
+pub proof fn an_opposite_sign_is_off_plan(
+  contact: [Label],
+  row: Frozen<Row>,
+  at: Int,
+  tolerance: Tolerance,
+) {
+  require 0 <= at < contact.size
+  require contact[at].role is :supply(volts)
+      | :load(volts)
+      | :output(volts)
+      | :input(volts)
+      | :bus(volts)
+    and (volts < 0 < row.volts or row.volts < 0 < volts)
+  claim culprits(contact, row, tolerance).has(at)
+
+  prove range_list(0, contact.size)[at] == at
+}
+
 // A wider tolerance never puts a pin off plan.
 pub proof fn a_tolerance_adds_no_deviation(
   label: Label,

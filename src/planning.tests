@@ -15,7 +15,7 @@ data Planned { connector: Text, pins: List<Allowed?> }
 data Drawn { board: Text, connector: Text, pins: List<Label> }
 
 const names: List<Text> = ["TX", "RX", "GND", "NC"]
-const voltages: List<Volts> = [0, 3.3, -3.3]
+const voltages: List<Volts> = [0, 3.3, -3.3, 0.1, -0.1]
 
 fn pick<T: Copy>(choices: [T], edit rng: Rng) -> T { choices[rng.below(choices.size)] }
 fn any_case(name: Str, edit rng: Rng) -> Text { pick(["{name}", name.lower_ascii()], edit rng) }
@@ -74,7 +74,7 @@ fn drift(edit picture: Drawn, edit rng: Rng) {
 
 fn shown(allowed: Allowed?) -> Text {
   row = allowed else return "spare"
-  volts = if row.volts == 0 { "0V" } else if row.volts > 0 { "3.3V" } else { "-3.3V" }
+  volts = "{row.volts.text().without_trailing_zeros()}V"
   "{row.names.join(",")} {volts}{if row.is_required { " required" } else { "" }}"
 }
 
@@ -127,7 +127,8 @@ fn is_off(label: Label, allowed: Allowed?, tolerance: Tolerance) -> Bool {
 
   row = allowed else return true
   is_signal = label.role is :output(_) | :input(_) | :bus(_)
-  allowance: Volts = if is_signal and volts != 0 and row.volts != 0 { tolerance } else { 0 }
+  has_same_sign = (volts > 0 and row.volts > 0) or (volts < 0 and row.volts < 0)
+  allowance: Volts = if is_signal and has_same_sign { tolerance } else { 0 }
   (row.volts - volts).abs() > allowance
     or not row.names.any(name => name.equals_no_case_ascii(label.name))
 }

@@ -167,17 +167,19 @@ pub proof fn a_clean_supply_does_no_harm(
   spec role = contact[other].role
   claim role == :load(volts)
     or (role is :input(taken)
-      and taken != 0
+      and taken.units.sign() == volts.units.sign()
       and (taken.units - volts.units).abs() <= tolerance.units)
     or role == :unconnected
 }
 
-// Two supply voltages that differ at all, or any two voltages that are beyond the tolerance.
+// Two supply voltages that differ at all, or any two voltages that have different signs or are
+// beyond the tolerance.
 pub spec fn must_be_reported(a: Role, b: Role, tolerance: Tolerance) -> Bool {
   (a is :supply(x) | :load(x) and b is :supply(y) | :load(y) and x != y)
     or (a is not :unconnected
       and b is not :unconnected
-      and (declared(a).units - declared(b).units).abs() > tolerance.units)
+      and (declared(a).units.sign() != declared(b).units.sign()
+        or (declared(a).units - declared(b).units).abs() > tolerance.units))
 }
 
 // Neither of two such pins may go unnamed, wherever they are on the contact.

@@ -85,7 +85,7 @@ test "the largest voltages are compared without overflow" {
 // The ticket's rule for two pins, and SPEC.md's for two supply voltages. These are in tenths of a
 // volt.
 fn clash(a: (Str, Int), b: (Str, Int), tolerance: Int) -> Bool {
-  is_exact = a.1 == 0 or b.1 == 0 or [a.0, b.0].all(role => role == "supply" or role == "load")
+  is_exact = a.1 * b.1 <= 0 or [a.0, b.0].all(role => role == "supply" or role == "load")
   (a.1 - b.1).abs() > if is_exact { 0 } else { tolerance }
 }
 

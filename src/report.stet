@@ -521,7 +521,8 @@ spec fn mention(picture: Picture, pin: Int) -> [u8] {
 }
 
 // Whatever the rules are, two supply voltages on one contact are printed as a mismatch, and so are
-// any two beyond the tolerance. The line has the pin's number, both boards and both labels.
+// any two of different signs or beyond the tolerance. The line has the pin's number, both boards
+// and both labels.
 pub proof fn a_mismatch_is_printed(
   all: [Picture],
   plan: Plan?,
