@@ -22,6 +22,7 @@ None.
 16. A tolerance never adds a problem.
 17. An accepted picture has no lone `#` or outline in its board's name, or in its connector's.
 18. A `supply` or a `load` that's compared with a row of the plan is off plan if its voltage differs at all, whatever the tolerance.
+19. Voltages of opposite signs never match, on a contact or in the plan, whatever the tolerance.
 
 ## Other rules that a user would notice
 - The first refusal ends the run, and no table is printed. A file with no picture is refused.
@@ -44,7 +45,6 @@ None.
 - A pin's name matches the plan's whatever its case, its invisible characters and the way that its accents are typed. A name in the plan that's wholly invisible is empty. Names are split at every comma, so a pin called `A,B` can't be planned.
 - A plan's line about the whole connector comes after any `meets nothing`, and before the pins' problems. An off-plan line comes after its contact's other problems, and hints come last. All of these spell the connector as its table does.
 - The lines about planned connectors that no board has come after the tables and anything about separate stacks, in the plan's order and spelling. One empty line follows them all, and then the count.
-- A tolerance goes by the signed difference, so with 1V, -0.3V matches 0.3V, though neither matches 0V.
 - A hint isn't a problem, so a tolerance can add one, if it's what lets a picture match backward.
 - A bad `--tolerance` is refused before any file is read.
 

@@ -106,6 +106,7 @@ way. The report shows each voltage as it's declared, and doesn't mention the tol
 
 Whatever the tolerance is:
 - 0V, which includes ground, only matches 0V.
+- A negative voltage never matches a positive one, on a contact or in the plan.
 - **The `supply` and `load` pins on one contact must all have the same voltage.** So `supply 3.3V` can
   meet `in 3V`, but it's reported if it meets `load 3V`.
 - **A `supply` or `load` pin is off plan unless its voltage equals its row's.** The hint about a backward
@@ -198,15 +199,15 @@ Proved, about the stack:
   The slips listed under "Drawing a picture" don't, so they aren't refused.
 - Each problem that's there gets a line in the report, whatever else is wrong. The line gives the
   connector, the pin's number, and just the boards and labels that are involved.
-- Two voltages on a contact are always printed as a mismatch if they're further apart than the tolerance.
-  So are those of `supply` or `load` pins that differ at all. The line names both boards, in whatever
-  order the boards come.
+- Two voltages on a contact are always printed as a mismatch if they have opposite signs, or are
+  further apart than the tolerance. So are those of `supply` or `load` pins that differ at all. The line
+  names both boards, in whatever order the boards come.
 - Without a plan, a stack is clean exactly when no contact has a problem, every connector is on at least
   two boards, and every board is joined to every other, directly or through other boards.
 - If two boards aren't joined, though each is joined to some other board, the line about separate stacks
   is printed. It's never written for boards that are all joined, in whatever order their pictures come.
 - On a contact with no problem, a live supply (one that isn't 0V) only meets loads of its own voltage,
-  inputs that are within the tolerance of it and aren't 0V, and unconnected pins.
+  inputs that are within the tolerance of it and have its sign, and unconnected pins.
 - A wider tolerance never gives a contact another problem, or puts a pin off plan. With 0V, voltages only
   match if they're equal. Competing outputs and unsupplied inputs don't depend on the tolerance.
 - A stack is only judged if every file was read, and no picture that was read is left out.
@@ -221,7 +222,7 @@ Proved, about a plan once it has been read:
   pins' boards.
 - Redrawing a connector from the other side, or turning it, doesn't change what's off plan.
 - A `supply` or `load` pin that's compared with a row is off plan if its voltage differs at all, whatever
-  the tolerance.
+  the tolerance. So is any pin whose voltage has the opposite sign to its row's.
 - A required ground passes only if every board that has the connector connects that pin, at 0V. Any role
   will do, so `GND out 0V` passes. **A board that lacks the connector isn't checked for that ground.**
 - If a row allows just one name, its contact passes only if all the connected pins have that name.

@@ -36,8 +36,9 @@ import ./source
 // nc unless it's required. A pin with no row is spare, and has to be nc on every board.
 //
 // Voltages have to be equal, unless you give a tolerance. With --tolerance 0.3V, a signal of 3V
-// matches 3.3V on a contact or in the plan. But 0V only matches 0V, and a supply or a load always
-// needs the same voltage as the others on its contact, and as its row of the plan.
+// matches 3.3V on a contact or in the plan. But 0V only matches 0V, and opposite signs never match.
+// A supply or a load always needs the same voltage as the other supplies and loads on its contact,
+// and as its row of the plan.
 //
 // Exits with 0 if the stack is clean, 1 if it has problems, and 2 if the input is refused.
 data Options {

@@ -40,9 +40,8 @@ pub fn carries_power(role: Role) -> Bool { role is :supply(_) | :load(_) }
 pub fn voltages_match(a: Volts, b: Volts, tolerance: Tolerance) -> Bool {
   claim result == are_near(a, b, tolerance)
 
-  // A gap that's too large to hold is far beyond any tolerance.
-  gap = max(a, b).checked_sub(min(a, b)) else return false
-  gap <= tolerance and (a == 0) == (b == 0)
+  // 0V has a sign of its own, so it only matches itself.
+  a.units.sign() == b.units.sign() and max(a, b) - min(a, b) <= tolerance
 }
 
 // Voltages that all match the lowest one also match each other.
@@ -133,7 +132,11 @@ spec fn disagree(a: Role, b: Role, tolerance: Tolerance) -> Bool {
 }
 
 pub spec fn are_near(a: Volts, b: Volts, tolerance: Tolerance) -> Bool {
-  if a == 0 or b == 0 { a == b } else { -tolerance.units <= a.units - b.units <= tolerance.units }
+  if (a > 0 and b > 0) or (a < 0 and b < 0) {
+    -tolerance.units <= a.units - b.units <= tolerance.units
+  } else {
+    a == 0 and b == 0
+  }
 }
 
 spec fn declared(role: Role) -> Volts {

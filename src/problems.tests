@@ -48,11 +48,14 @@ test "voltages match if they differ by no more than the tolerance, exactly" {
   expect found([:output(3.3), :input(each(2.999999, 3.600001, -3.3))], 0.3)
     == "mismatched voltages [0, 1]"
   expect found([:output(-12), :input(each(-11, -13))], 1) == ""
-  expect found([:output(-0.3), :input(0.3)], 0.6) == ""
-  expect found([:output(-0.3), :input(0.3)], 0.599999) == "mismatched voltages [0, 1]"
 }
 
-test "0V only matches 0V, even between two voltages that match" {
+test "opposite signs never match, however near they are" {
+  expect found([:output(-0.3), :input(0.3)], each(0.599999, 0.6, 1)) == "mismatched voltages [0, 1]"
+  expect found([:supply(0.000001), :input(-0.000001)], 1) == "mismatched voltages [0, 1]"
+}
+
+test "0V only matches 0V, even between two voltages that are near it" {
   zero = each(Role.ground, Role.bus(0))
   expect found([:ground, zero], 1) == ""
   expect found([zero, :bus(each(0.000001, -0.000001))], 1) == "mismatched voltages [0, 1]"
@@ -80,6 +83,7 @@ test "the largest voltages are compared without overflow" {
   expect found([:bus(high), :bus(each(low, -1))], each(0, 1)) == "mismatched voltages [0, 1]"
   expect found([:bus(high), :bus(high - 1)], 1) == ""
   expect found([:bus(low + 1), :bus(low)], 1) == ""
+  expect found([:bus(-0.000001), :bus(low)], 1) == "mismatched voltages [0, 1]"
 }
 
 // The ticket's rule for two pins, and SPEC.md's for two supply voltages. These are in tenths of a
