@@ -1367,3 +1367,94 @@ test "opposite signs don't match, on a contact or in the plan" with scenarios {
       == CommandResult { exit_code: 1, stdout }
   })
 }
+
+const leave_a_space = "runs into a line: leave a space between the line and the word"
+
+test "a leader line that touches a name is refused, and isn't called off plan" with scenarios {
+  input = """
+    board: Power
+    connector: H1
+    view: top
+    GND * o ----VCC supply 5V
+
+    board: Radio
+    connector: H1
+    view: top
+    GND * o VCC load 5V
+    """
+  with_tool(() => {
+    write_file("plan.txt", "connector: H1\npins: 2\n1 GND 0V\n2 VCC 5V\n")
+    write_file("boards.txt", input)
+    expect run_command("--plan plan.txt boards.txt")
+      == refused("boards.txt:4: `----VCC` {leave_a_space}")
+  })
+}
+
+test "in a sideways picture, that refusal gives the word's line and not its pin's" with scenarios {
+  input = """
+    board: Power
+    connector: H1
+    view: top
+    GND * o VCC supply 5V
+
+    board: Radio
+    connector: H1
+    view: top
+     GND
+      *
+      o
+     VCC==+
+     load
+      5V
+    """
+  with_tool(() => {
+    write_file("boards.txt", input)
+    expect run_command("boards.txt") == refused("boards.txt:12: `VCC==+` {leave_a_space}")
+  })
+}
+
+test "short runs stay in names, and lines that can't be part of one are skipped" with scenarios {
+  plan = """
+    connector: H1
+    pins: 6
+    1 GND 0V
+    2 VCC 5V
+    3 D+ 3.3V
+    4 D- 3.3V
+    5 V++ 12V
+    6 -12V -12V
+    """
+  input = """
+    board: EPS-2
+    connector: H1
+    view: top
+    # ----VCC is the main rail
+    GND ---- * o ────VCC supply 5V
+    D+ io 3.3V o o D- io 3.3V
+    V++ supply 12V o o -12V supply -12V
+
+    board: Radio #2
+    connector: H1
+    view: underside
+    VCC load 5V o * GND
+    D- io 3.3V o o D+ io 3.3V
+    -12V load -12V o o V++ load 12V
+    """
+  stdout = """
+    Connector H1
+    Pin  Plan       EPS-2             Radio #2
+      1  GND 0V     GND               GND
+      2  VCC 5V     VCC supply 5V     VCC load 5V
+      3  D+ 3.3V    D+ io 3.3V        D+ io 3.3V
+      4  D- 3.3V    D- io 3.3V        D- io 3.3V
+      5  V++ 12V    V++ supply 12V    V++ load 12V
+      6  -12V -12V  -12V supply -12V  -12V load -12V
+
+    No problems found.
+
+    """
+  with_tool(() => {
+    write_file("plan.txt", plan)
+    expect run_command("--plan plan.txt", input: input) == CommandResult { stdout }
+  })
+}
