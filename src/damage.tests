@@ -2,7 +2,8 @@
 import random { Rng }
 import ./pictures { Picture }
 import ./plain_reader
-import ./sketches { Header, Sketch, draw_all }
+import ./sketches { Header, Sketch, draw, draw_all }
+import ./source { Refusal }
 
 const slips = [
   " ",
@@ -15,6 +16,7 @@ const slips = [
   "*",
   "-",
   "--",
+  "=+-",
   " +- ",
   "─",
   "|",
@@ -82,4 +84,29 @@ test "so is the example, whichever character is removed or has a space or a dash
       expect (next, read_or_none(next)) == (next, plain_reader.read("f", next))
     }
   }
+}
+
+fn refusal(text: Str) -> Refusal? {
+  _ = pictures.read_all("f", text) catch refused { return refused }
+  none
+}
+
+test "a line that touches any word of a drawing is refused there, with what to mend" (
+  header: Header,
+  sketch: Sketch,
+  seed: u32,
+) {
+  var rng = random.new(seed)
+  text = draw(sketch, 0, header)
+  drawing = source.lines(text).filter(line => not line.text.has(':'))
+  line = drawing[rng.below(drawing.size)]
+  word = line.words[rng.below(line.words.size)].text
+  leader = List.filled_by(3 + rng.below(4), _ => ["-", "+", "="][rng.below(3)]).join("")
+  touched = each("{leader}{word}", "{word}{leader}", "{word}{leader}{word}")
+
+  var lines = text.lines().map(it => "{it}")
+  lines[line.number - 1] = line.text.replace(word, touched)
+  expect refusal(lines.join("\n")) is some(refused)
+    and refused.line == line.number
+    and refused.reason.contains("leave a space")
 }

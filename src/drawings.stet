@@ -22,6 +22,13 @@ pub fn read(lines: [Line], view: View?) -> Drawing {
     result.view == view and are_markers(result.markers, lines_with_pins(lines))
   }
 
+  // No leader line becomes part of a name.
+  claim if succeeds {
+    every row in result.rows {
+      every pin in row { not has_line_in(pin.name) }
+    }
+  }
+
   pin_lines = lines.filter(line => has_pins(line))
   prove every line in lines { has_pins(line) == (pins_on(line).size > 0) }
   is_sideways = pin_lines.size <= 2 and pin_lines.any(line => has_only_pins(line))
@@ -237,6 +244,12 @@ spec fn is_starred(pin_lines: [Line], row: Int, column: Int) -> Bool {
 }
 
 spec fn is_drawn_pin(word: Word) -> Bool { word.text == "o" or word.text == "*" }
+
+spec fn has_line_in(text: [u8]) -> Bool {
+  any at in 0..text.size - 2 {
+    every byte in text[at..at + 3] { byte is '-' | '+' | '=' }
+  }
+}
 
 spec fn says(words: [Word], direction: Direction, label: Label) -> Bool {
   labels.spells(words.map(word => word.text), label)

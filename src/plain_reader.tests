@@ -108,6 +108,10 @@ fn picture(file: Str, heading: [Row], drawing: [Row]) -> Picture {
   }
 
   if drawing.is_empty() { fail Unreadable {} }
+  for word in drawing.flat_map(row => row.words()) {
+    if word.text.replace("+", "-").replace("=", "-").contains("---") { fail Unreadable {} }
+  }
+
   rows = drawing.map(row => upright(row)) catch _ { sideways(drawing) }
   var markers = List<Spot>()
   for row, pins in drawing.map(row => row.pins()).filter(pins => not pins.is_empty()) {
