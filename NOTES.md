@@ -23,6 +23,7 @@ None.
 17. An accepted picture has no lone `#` or outline in its board's name, or in its connector's.
 18. A `supply` or a `load` that's compared with a row of the plan is off plan if its voltage differs at all, whatever the tolerance.
 19. Voltages of opposite signs never match, on a contact or in the plan, whatever the tolerance.
+20. An accepted picture has no run of three line characters (`-`, `+` or `=`) in a pin's name.
 
 ## Other rules that a user would notice
 - The first refusal ends the run, and no table is printed. A file with no picture is refused.
@@ -35,6 +36,7 @@ None.
 - A board's or a connector's name is refused if it has an outline or a lone `#` in it or beside it. `Radio #2`, `Radio #old` and `EPS-2` are names.
 - An input that's tied to ground is reported, as mismatched and unsupplied, since it looks just like a signal that landed on the wrong pin.
 - A voltage is refused if a line, other than an upright bar, comes just before it. In a sideways picture it's also refused if the nearest line above it is no wider than it, and is no higher up than its role. A wider one is a table's rule.
+- A word that touches a line is refused before any other fault in its drawing is looked for. Any other character ends a run of line characters, even an invisible one.
 - A tab is refused in a sideways picture's labels and pins, and in any horizontal line above or among them.
 - A voltage that's finer than a microvolt is refused, and never rounded.
 - A connector of four pins has no long side. Seen from the top with the marker at the top left, pin 2 is to the right of it.

@@ -74,6 +74,11 @@ You can draw outlines and leader lines with `|`, box-drawing characters and runs
 are skipped, so only a label's position says which pin it belongs to. Keep them away from the front of
 a voltage: `VEE load -- 12V` is refused, since the line could be a minus sign.
 
+Leave a space between a word and a line of `-`, `+` or `=`. A drawing is refused if a word has three or
+more of those in a row, as `----VCC` or `o---` has. **A run of one or two stays part of the word,** so
+`D-`, `V++` and `-12V` are names, and so is `--VCC`. Box-drawing lines may touch a word, and this rule
+isn't for headings, comments or plans.
+
 A board's or a connector's name is refused if it has a comment or an outline beside it, as in
 `board: Radio # rev B` or `board: Radio |`. `Radio #2` and `EPS-2` are names.
 
@@ -184,6 +189,7 @@ about voltages take each value as it was read. **Reading the value of `3.3V` or 
 Proved, about one picture:
 - If a drawing is accepted, every word in it is a pin, or is in the label of exactly one pin: the one
   on its side of the row, or the only one whose column it covers. The markers are the pins drawn as `*`.
+- If a drawing is accepted, no pin's name has three characters in a row that are each `-`, `+` or `=`.
 - Words make a label exactly when they have one of the forms in the table above, with none left
   over.
 - A voltage other than 0V is negative exactly when it begins with `-`. One that's written with all six
@@ -235,7 +241,8 @@ Only tested:
   that could be a voltage's sign.
 - That a well-drawn picture is accepted, and that its drawing and its view are oriented together.
 - That other words aren't taken for voltages, and how a label is written in the report.
-- Which names of boards and connectors count as the same, and so which pictures are compared.
+- Which names of boards and connectors are refused, which count as the same, and so which pictures are
+  compared.
 - The wording of the line about separate stacks, which names it lists, and their order and spelling.
 - The pin table, that the report has no other lines, and its last line: the count of problems, or
   `No problems found.`
@@ -245,11 +252,12 @@ The tests draw generated stacks in all eight ways, with the marker on either sid
 characters and outlines. They damage those pictures, and expect each to be read or refused just as a
 separate, plain reader does it. Voltages are compared with a plain reader too, on generated ones and on
 every word of up to five characters from a small alphabet. Other tests put invisible characters,
-comments and outlines around names, put dashes among a label's words, and join files. Boards are wired
-up at random and shuffled, and their whole report is compared with a slow search's. Random plans,
-with boards that mostly follow them, are checked against a slow model, with and without a tolerance,
-and so are the voltages on random contacts. Scripts run stacks of 400,000 contacts and of 20,000 boards,
-a chain of 20,000 boards in four orders and with a plan, and 20,000 voltages on one contact.
+comments and outlines around names, put dashes among a label's words, run lines into words, and join
+files. Boards are wired up at random and shuffled, and their whole report is compared with a slow
+search's. Random plans, with boards that mostly follow them, are checked against a slow model, with and
+without a tolerance, and so are the voltages on random contacts. Scripts run stacks of 400,000 contacts
+and of 20,000 boards, a chain of 20,000 boards in four orders and with a plan, and 20,000 voltages on
+one contact.
 
 Checked at run time, where a bug would stop the program: a line's words are in order from the left, and
 a drawing is a rectangle that's two pins wide.

@@ -24,16 +24,28 @@ pub fn read(lines: [Line], view: View?) -> Drawing {
 
   // No leader line becomes part of a name.
   claim if succeeds {
-    every row in result.rows {
-      every pin in row { not has_line_in(pin.name) }
-    }
+    every row in result.rows { are_names_clear(row) }
   }
 
+  refuse_touching_lines(lines)
   pin_lines = lines.filter(line => has_pins(line))
   prove every line in lines { has_pins(line) == (pins_on(line).size > 0) }
   is_sideways = pin_lines.size <= 2 and pin_lines.any(line => has_only_pins(line))
   rows = if is_sideways { sideways_rows(lines) } else { lines.map(line => upright_row(line)) }
   Drawing { rows, markers: markers(pin_lines), view }
+}
+
+// Cutting the line off would be a guess, since D----- could be D or D-.
+fn refuse_touching_lines(lines: [Line]) {
+  claim succeeds == every line in lines { are_clear_of_lines(line.words) }
+
+  for line in lines {
+    if line.words.first_where(word => word.touches_a_line()) is some(word) {
+      fail line.refusal(
+        "`{word.text}` runs into a line: leave a space between the line and the word"
+      )
+    }
+  }
 }
 
 fn markers(pin_lines: [Line]) -> List<Spot> {
@@ -60,6 +72,7 @@ fn markers(pin_lines: [Line]) -> List<Spot> {
 // Reads a label, two pins and a label.
 fn upright_row(line: Line) -> List<Label> {
   claim if succeeds { is_upright_row(line.words, result) }
+  claim if succeeds and are_clear_of_lines(line.words) { are_names_clear(result) }
 
   words = line.words
   first = words.find_where(word => is_pin(word)) else words.size
@@ -76,6 +89,9 @@ fn upright_row(line: Line) -> List<Label> {
 // Reads lines of labels, two lines of pins, and more lines of labels.
 fn sideways_rows(lines: [Line]) -> List<List<Label>> {
   claim if succeeds { is_sideways_reading(lines, result) }
+  claim if succeeds and (every line in lines { are_clear_of_lines(line.words) }) {
+    every row in result { are_names_clear(row) }
+  }
 
   if lines.filter_map(line => line.first_tab).first() is some(line) {
     fail Refusal {
@@ -101,6 +117,9 @@ fn sideways_rows(lines: [Line]) -> List<List<Label>> {
 // A pin's label is the words that cover its column, read downward.
 fn sideways_row(pin_line: Line, label_lines: [Line]) -> List<Label> {
   claim if succeeds { is_sideways_row(pin_line.words, label_lines, result) }
+  claim if succeeds and (every line in label_lines { are_clear_of_lines(line.words) }) {
+    are_names_clear(result)
+  }
 
   pins = pin_line.words
   var columns = List.filled(pins.size, List<Word>())
@@ -244,6 +263,14 @@ spec fn is_starred(pin_lines: [Line], row: Int, column: Int) -> Bool {
 }
 
 spec fn is_drawn_pin(word: Word) -> Bool { word.text == "o" or word.text == "*" }
+
+spec fn are_names_clear(row: [Label]) -> Bool {
+  every pin in row { not has_line_in(pin.name) }
+}
+
+spec fn are_clear_of_lines(words: [Word]) -> Bool {
+  every word in words { not has_line_in(word.text) }
+}
 
 spec fn has_line_in(text: [u8]) -> Bool {
   any at in 0..text.size - 2 {

@@ -132,6 +132,24 @@ test "outlines and leader lines are skipped" {
   expect summary(each(upright, sideways)) == "VEE load -12V, GND / D- io 3.3V, NC [(0, 0)]"
 }
 
+test "a line that touches a word is refused, whatever else that breaks" {
+  (row, word) = each(
+    ("GND * o---- VCC supply 5V", "o----"),
+    ("GND * o ---NC", "---NC"),
+    ("VCC supply 5V---- * o GND", "5V----"),
+    ("VEE load ---12V * o GND", "---12V"),
+    ("D----- io 5V * o GND", "D-----"),
+    ("GND * o 電+=-源 nc", "電+=-源"),
+  )
+  expect refusal("NC o o NC\n{row}")
+    == "2: `{word}` runs into a line: leave a space between the line and the word"
+}
+
+test "shorter runs are part of a name, and lines in comments or of box drawing aren't" {
+  name = each("D-", "V++", "-12V", "--A--", "A==B+-C")
+  expect summary("# ----{name}\n{name} nc───* o|----|────GND") == "{name} nc, GND [(0, 0)]"
+}
+
 test "a sign that has strayed from its voltage isn't taken for a leader line" {
   expect refusal("VEE load - 12V * o GND").ends_with("it has too many words for one pin")
 }

@@ -23,7 +23,7 @@ import ./source
 //
 // A view is top or underside. A label is GND, NC, NAME ground, NAME nc, or NAME ROLE VOLTAGE, where
 // ROLE is supply, load, out, in or io. Pins are counted, never measured, so don't leave a gap for a
-// missing pin: draw it, and label it NC.
+// missing pin: draw it, and label it NC. Leave a space between a line such as ---- and a word.
 //
 // A plan lists what the teams have agreed, with a section like this one for each connector:
 //

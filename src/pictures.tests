@@ -37,7 +37,7 @@ test "two drawings under one heading are refused" {
 }
 
 test "a name may still have a number sign or a dash in it" {
-  name = each("Header #2", "EPS-2", "J1-A", "J1 - A", "J+")
+  name = each("Header #2", "EPS-2", "J1-A", "J1 - A", "J1---A", "J+")
   expect read_all("f", "{heading.replace("H1", name)}{pins}")[0].connector == name
   expect read_all("f", "{heading.replace("A", name)}{pins}")[0].board == name
   expect refusal("{heading.replace("A", "Power -- rev B # old")}{pins}")

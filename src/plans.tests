@@ -19,7 +19,7 @@ test "sections keep their order and spelling, and needn't have rows" {
 }
 
 test "a name may look like any other word" {
-  name = each("required", "5V", "#", "o", "connector:", "-")
+  name = each("required", "5V", "#", "o", "connector:", "-", "----VCC")
   expect outline("connector: H1\npins: 2\n1 {name} 5V") == "H1: {name} 5V; spare"
 }
 

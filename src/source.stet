@@ -142,6 +142,15 @@ fn is_upright_bar(char: Char) -> Bool {
 }
 
 // A lone - stays a word, since it could be a voltage's sign.
-fn is_ascii_stroke(word: Str) -> Bool {
-  word.size > 1 and word.bytes.all(byte => byte is '-' | '+' | '=')
+fn is_ascii_stroke(word: Str) -> Bool { word.size > 1 and is_ascii_line(word.bytes) }
+
+fn is_ascii_line(text: [u8]) -> Bool { text.all(byte => byte is '-' | '+' | '=') }
+
+// A run of one or two is part of a name, as in D- or V++.
+pub fn Word.touches_a_line(self) -> Bool {
+  for at in 0..@text.size - 2 {
+    if is_ascii_line(@text.bytes[at..at + 3]) { return true }
+  }
+
+  false
 }
