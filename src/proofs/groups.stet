@@ -156,9 +156,6 @@ proof fn a_set_has_two_boards(all: [Link], boards: [Size], roots: [Size], member
 
   a_filter_keeps_two(members, at => boards.get(at) == at)
   joining_is_an_equivalence(all)
-  prove every i, a in all {
-    every j, b in all { (boards[i] == boards[j]) == (a.board == b.board) }
-  }
 
   prove every at in members { members.has(boards[at]) and boards[boards[at]] == boards[at] }
 }
