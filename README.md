@@ -104,10 +104,11 @@ Names aren't compared between boards, so use a plan, or read the table to see th
 The tolerance is written like a label's voltage, and is from 0V, which is the default, to 1V. Any other
 value is refused, and so is a second `--tolerance`.
 
-Two voltages match if they differ by no more than that, exactly. With 0.3V, 3V matches 3.3V, but
-2.999999V and -3.3V don't. Every two voltages on a contact have to match, so 3V, 3.3V and 3.6V together
-are mismatched. With a plan, the voltage of an `out`, `in` or `io` pin has to match its row's in the same
-way. The report shows each voltage as it's declared, and doesn't mention the tolerance.
+The tolerance is for signals. Two voltages of one sign match if they differ by no more than that,
+exactly. With 0.3V, 3V matches 3.3V, but 2.999999V and -3.3V don't. Every two voltages on a contact have
+to match, so 3V, 3.3V and 3.6V together are mismatched. With a plan, the voltage of an `out`, `in` or `io`
+pin has to match its row's in the same way. The report shows each voltage as it's declared, and doesn't
+mention the tolerance.
 
 Whatever the tolerance is:
 - 0V, which includes ground, only matches 0V.
@@ -175,8 +176,7 @@ A plan answers these of the warnings above:
 - **A name that two boards misspell alike** is reported, unless it's another planned connector's name.
 - **The three slips that one marker can't reveal** are reported if they put a pin off plan. They still
   go unnoticed if every label lands where the plan allows it too, as on a connector of just grounds.
-- **A pair that every board leaves out of its picture,** or a different pair on each, is reported, since
-  the connector then has fewer pins than the plan's count.
+- **A gap in a connector** is reported, since the pictures then have fewer pins than the plan's count.
 
 A plan doesn't give roles, or say which boards have a connector. So a board that lacks a whole
 connector isn't reported if two others have it, even if its pins are required.
