@@ -99,14 +99,14 @@ pub spec fn is_as_planned(all: [Picture], plan: Plan, tolerance: Tolerance) -> B
 }
 
 // The plan has the connector that these pictures show, and they all follow it.
-pub spec fn is_planned(group: [Picture], plan: Plan, tolerance: Tolerance) -> Bool {
-  group.size > 0
-    and plan.sections.get(connector_key(group[0])) is some(section)
-    and all_follow(group, section, tolerance)
+pub spec fn is_planned(mates: [Picture], plan: Plan, tolerance: Tolerance) -> Bool {
+  mates.size > 0
+    and plan.sections.get(connector_key(mates[0])) is some(section)
+    and all_follow(mates, section, tolerance)
 }
 
-pub spec fn all_follow(group: [Picture], section: Section, tolerance: Tolerance) -> Bool {
-  every picture in group { follows(picture.pinout.pins, section, tolerance) }
+pub spec fn all_follow(mates: [Picture], section: Section, tolerance: Tolerance) -> Bool {
+  every picture in mates { follows(picture.pinout.pins, section, tolerance) }
 }
 
 pub spec fn is_drawn(key: Str, all: [Picture]) -> Bool {

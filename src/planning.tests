@@ -139,12 +139,12 @@ fn count_off(pins: [Label], section: Planned, tolerance: Tolerance) -> Int {
 
 // Returns one connector's table and problems, and how many problems there are.
 fn expected_section(
-  group: [Drawn],
+  mates: [Drawn],
   plan: [Planned],
   unplanned: [Str],
   tolerance: Tolerance,
 ) -> (Text, Int) {
-  (name, size) = (group[0].connector, group[0].pins.size)
+  (name, size) = (mates[0].connector, mates[0].pins.size)
   var lines = unplanned.filter(it => it.starts_with("{name} meets nothing")).map(it => "{it}")
   var matching: Planned? = none
   match plan.first_where(it => it.connector.equals_no_case_ascii(name)) {
@@ -154,14 +154,14 @@ fn expected_section(
   }
 
   var rows: List<List<Text>> = [if matching is none { ["Pin"] } else { ["Pin", "Plan"] }]
-  rows[0].append(group.map(it => it.board))
+  rows[0].append(mates.map(it => it.board))
   for at in 0..size {
     prefix = "{name} pin {at + 1}: "
     var found = unplanned.filter(it => it.starts_with(prefix)).map(it => "{it}")
     var cells = List<Text>()
     if matching is some(section) {
       cells.push(shown(section.pins[at]))
-      off = group
+      off = mates
         .filter(it => is_off(it.pins[at], section.pins[at], tolerance))
         .map(it => "{it.board} ({it.pins[at].written()})")
       if not off.is_empty() {
@@ -170,12 +170,12 @@ fn expected_section(
     }
 
     number = "{if found.is_empty() { "" } else { "! " }}{at + 1}"
-    rows.push([number] + cells + group.map(it => it.pins[at].written()))
+    rows.push([number] + cells + mates.map(it => it.pins[at].written()))
     lines.append(found)
   }
 
   count = lines.size
-  for it in group {
+  for it in mates {
     section = matching else break
     if count_off(it.pins, section, tolerance) > 0
         and count_off(it.pins.reversed(), section, tolerance) == 0 {
@@ -197,8 +197,8 @@ fn expected_report(
   tolerance: Tolerance,
 ) -> Report {
   var text = "", count = 0
-  for _, group in all.group_by(it => it.connector.lower_ascii()) {
-    (section, problems) = expected_section(group, plan, unplanned, tolerance)
+  for _, mates in all.group_by(it => it.connector.lower_ascii()) {
+    (section, problems) = expected_section(mates, plan, unplanned, tolerance)
     text.add(section)
     count += problems
   }

@@ -8,7 +8,7 @@ import ./labels { Label }
 import ./pictures { Picture }
 import ./plans { Plan, Row, Section }
 import ./problems { Problem, Tolerance }
-import ./stack { Joint }
+import ./stack { Joint, label_on, meeting }
 
 pub data Report { text: Text, is_clean: Bool }
 
@@ -21,13 +21,10 @@ pub fn check(all: [Picture], plan: Plan? = none, tolerance: Tolerance = 0) -> Re
     result.is_clean
       == (groups.all_joined(groups.links_of(all))
         and (every a in all {
-          is_sound_group(stack.pictures_of(all, stack.connector_key(a)), tolerance)
+          is_sound(stack.pictures_of(all, stack.connector_key(a)), tolerance)
         })
         and if plan is some(agreed) { deviations.is_as_planned(all, agreed, tolerance) })
   }
-
-  // No board of a clean stack is cut off from the others, with nothing to compare it with them.
-  claim if succeeds and result.is_clean { groups.all_joined(groups.links_of(all)) }
 
   // A clean stack never has two boards that declare different supply voltages for one contact.
   claim if succeeds and result.is_clean {
@@ -82,19 +79,13 @@ pub fn check(all: [Picture], plan: Plan? = none, tolerance: Tolerance = 0) -> Re
 
   // Without this step, whether the claim about clean stacks is proved depends on the search's luck.
   prove every joint in joints {
-    if is_sound(joint, tolerance) { all_supplies_agree(joint.pictures) }
+    if is_sound(joint.pictures, tolerance) { all_supplies_agree(joint.pictures) }
   } by {
     a_sound_joint_agrees(joint, tolerance)
   }
 
-  prove every joint in joints {
-    is_sound(joint, tolerance) == is_sound_group(joint.pictures, tolerance)
-  } by {
-    prove every pin in 0..joint.pin_count() { joint.contact(pin) == meeting(joint.pictures, pin) }
-  }
-
   joined = groups.find(all)
-  prove if every joint in joints { is_sound(joint, tolerance) } {
+  prove if every joint in joints { is_sound(joint.pictures, tolerance) } {
     groups.all_joined(groups.links_of(all)) or groups.are_separate(groups.links_of(all))
   } by {
     spec links = groups.links_of(all)
@@ -107,11 +98,11 @@ pub fn check(all: [Picture], plan: Plan? = none, tolerance: Tolerance = 0) -> Re
     groups.joined_or_separate(groups.links_of(all))
   }
 
-  prove (every joint in joints { is_sound(joint, tolerance) }) == every a in all {
-    is_sound_group(stack.pictures_of(all, stack.connector_key(a)), tolerance)
+  prove (every joint in joints { is_sound(joint.pictures, tolerance) }) == every a in all {
+    is_sound(stack.pictures_of(all, stack.connector_key(a)), tolerance)
   }
 
-  report = of(joints, joined, plan, tolerance)
+  report = write_report(joints, joined, plan, tolerance)
   proof each_connector_is_shown(report.text, all, joints, plan, tolerance)
   report
 }
@@ -122,7 +113,7 @@ spec fn supplies_agree(a: [Label], b: [Label]) -> Bool {
   }
 }
 
-fn of(joints: [Joint], joined: [Group], plan: Plan?, tolerance: Tolerance) -> Report {
+fn write_report(joints: [Joint], joined: [Group], plan: Plan?, tolerance: Tolerance) -> Report {
   proved require joints.size > 0 or joined.size <= 1
   claim result.is_clean == (joined.size <= 1 and all_pass(joints, plan, tolerance))
   claim every joint in joints { shows_all(result.text, joint.pictures, plan, tolerance) }
@@ -176,7 +167,7 @@ fn add_joint(edit text: Text, joint: Joint, plan: Plan?, tolerance: Tolerance) -
   found = findings(joint, section, tolerance)
   lines = problem_lines(joint, plan, found)
   hints = if section is some(planned) { marker_hints(joint, planned, tolerance) } else { [] }
-  add_section(edit text, joint.name(), pin_table(joint, section, found), lines + hints)
+  add_table_and_lines(edit text, joint.name(), pin_table(joint, section, found), lines + hints)
 
   prove every at, finding in found {
     has_line(text, line_for(joint.pictures, finding.pin, finding.title, finding.culprits))
@@ -185,7 +176,6 @@ fn add_joint(edit text: Text, joint: Joint, plan: Plan?, tolerance: Tolerance) -
       == line_for(joint.pictures, finding.pin, finding.title, finding.culprits)
   }
 
-  prove every pin in 0..joint.pin_count() { joint.contact(pin) == meeting(joint.pictures, pin) }
   prove shows_problems(text, joint.pictures, tolerance)
 
   if plan is some(agreed) {
@@ -226,7 +216,7 @@ fn missing_line(section: Section) -> Text {
   "No board has the planned connector {section.connector}"
 }
 
-fn add_section(edit text: Text, name: Str, pins: Str, lines: [Text]) {
+fn add_table_and_lines(edit text: Text, name: Str, pins: Str, lines: [Text]) {
   claim text.starts_with(old text) and text.ends_with("\n")
   claim every line in lines { has_line(text, line) }
 
@@ -243,12 +233,6 @@ fn add_paragraph(edit text: Text, lines: [Text]) {
   for line in lines { text.add("{line}\n") }
 
   if not lines.is_empty() { text.add("\n") }
-}
-
-spec fn is_sound(joint: Joint, tolerance: Tolerance) -> Bool {
-  joint.pictures.size > 1 and every pin in 0..joint.pin_count() {
-    every problem: Problem { not problems.has(joint.contact(pin), problem, tolerance) }
-  }
 }
 
 // Returns the section that the joint's pins are compared with. One of another size isn't lined up.
@@ -425,26 +409,26 @@ fn finding_line(joint: Joint, finding: Finding) -> Text {
 }
 
 // The connector that these pictures show is on at least two boards, and has no problem.
-spec fn is_sound_group(group: [Picture], tolerance: Tolerance) -> Bool {
-  group.size > 1 and every pin in 0..group[0].pinout.pins.size {
-    every problem: Problem { not problems.has(meeting(group, pin), problem, tolerance) }
+spec fn is_sound(mates: [Picture], tolerance: Tolerance) -> Bool {
+  mates.size > 1 and every pin in 0..mates[0].pinout.pins.size {
+    every problem: Problem { not problems.has(meeting(mates, pin), problem, tolerance) }
   }
 }
 
 // The text has a line for each problem on the connector that these pictures show.
-spec fn shows_problems(text: [u8], group: [Picture], tolerance: Tolerance) -> Bool {
-  group.size > 0
-    and (if group is [only] { has_line(text, meets_nothing_line(only)) })
-    and every pin in 0..group[0].pinout.pins.size {
+spec fn shows_problems(text: [u8], mates: [Picture], tolerance: Tolerance) -> Bool {
+  mates.size > 0
+    and (if mates is [only] { has_line(text, meets_nothing_line(only)) })
+    and every pin in 0..mates[0].pinout.pins.size {
       every problem: Problem {
-        if problems.has(meeting(group, pin), problem, tolerance) {
+        if problems.has(meeting(mates, pin), problem, tolerance) {
           has_line(
             text,
             line_for(
-              group,
+              mates,
               pin,
               problem.text,
-              problems.involved(meeting(group, pin), problem, tolerance),
+              problems.involved(meeting(mates, pin), problem, tolerance),
             ),
           )
         }
@@ -454,9 +438,9 @@ spec fn shows_problems(text: [u8], group: [Picture], tolerance: Tolerance) -> Bo
 
 // The text says that the connector isn't in the plan or has another size, or else it has a line for
 // each contact that has pins off plan.
-spec fn shows_deviations(text: [u8], group: [Picture], plan: Plan, tolerance: Tolerance) -> Bool {
+spec fn shows_deviations(text: [u8], mates: [Picture], plan: Plan, tolerance: Tolerance) -> Bool {
   opaque
-  first = group.first() else return false
+  first = mates.first() else return false
   (name, size) = (first.connector.bytes, first.pinout.pins.size)
   section =
     plan.sections.get(stack.connector_key(first)) else return has_line(text, unplanned_line(name))
@@ -465,14 +449,14 @@ spec fn shows_deviations(text: [u8], group: [Picture], plan: Plan, tolerance: To
   }
 
   every pin, row in section.pins {
-    if deviations.has(meeting(group, pin), row, tolerance) {
+    if deviations.has(meeting(mates, pin), row, tolerance) {
       has_line(
         text,
         line_for(
-          group,
+          mates,
           pin,
           off_plan_title(row),
-          deviations.involved(meeting(group, pin), row, tolerance),
+          deviations.involved(meeting(mates, pin), row, tolerance),
         ),
       )
     }
@@ -491,29 +475,20 @@ spec fn other_size_line(name: [u8], size: Int, planned: Int) -> [u8] {
 
 spec fn has_line(text: [u8], line: [u8]) -> Bool { text.contains("\n".bytes + line + "\n".bytes) }
 
-// The labels that meet on one contact.
-spec fn meeting(group: [Picture], pin: Int) -> [Label] {
-  group.map(picture => label_on(picture, pin))
-}
-
-spec fn label_on(picture: Picture, pin: Int) -> Label {
-  picture.pinout.pins.get(pin) else Label { name: "", role: :unconnected }
-}
-
 // Such as `H1 pin 4: mismatched voltages: Power (5V supply 5V), Radio (VCC load 3.3V)`.
-spec fn line_for(group: [Picture], pin: Int, title: [u8], culprits: [Int]) -> [u8] {
-  first = group.first() else return []
+spec fn line_for(mates: [Picture], pin: Int, title: [u8], culprits: [Int]) -> [u8] {
+  first = mates.first() else return []
   first.connector.bytes
     + " pin ".bytes
     + signed_decimal(pin + 1)
     + ": ".bytes
     + title
     + ": ".bytes
-    + mentions(group, pin, culprits).join(", ")
+    + mentions(mates, pin, culprits).join(", ")
 }
 
-spec fn mentions(group: [Picture], pin: Int, culprits: [Int]) -> [[u8]] {
-  culprits.map(at => if group.get(at) is some(picture) { mention(picture, pin) } else { [] })
+spec fn mentions(mates: [Picture], pin: Int, culprits: [Int]) -> [[u8]] {
+  culprits.map(at => if mates.get(at) is some(picture) { mention(picture, pin) } else { [] })
 }
 
 spec fn mention(picture: Picture, pin: Int) -> [u8] {
@@ -535,25 +510,25 @@ pub proof fn a_mismatch_is_printed(
   require stack.fit_together(all), 0 <= pin < a.pinout.pins.size, pin < b.pinout.pins.size
   require problems.must_be_reported(a.pinout.pins[pin].role, b.pinout.pins[pin].role, tolerance)
 
-  spec group = stack.pictures_of(all, stack.connector_key(a))
-  spec culprits = problems.involved(meeting(group, pin), :voltage_mismatch, tolerance)
-  spec line = line_for(group, pin, Problem.voltage_mismatch.text, culprits)
+  spec mates = stack.pictures_of(all, stack.connector_key(a))
+  spec culprits = problems.involved(meeting(mates, pin), :voltage_mismatch, tolerance)
+  spec line = line_for(mates, pin, Problem.voltage_mismatch.text, culprits)
   claim if check(all, plan, tolerance) returns report { has_line(report.text, line) }
   claim line.starts_with(
-    group[0].connector.bytes
+    mates[0].connector.bytes
       + " pin ".bytes
       + signed_decimal(pin + 1)
       + ": mismatched voltages: ".bytes
   )
   claim line.contains(mention(a, pin)) and line.contains(mention(b, pin))
 
-  prove group.has(a) and group.has(b)
-  if group.find(a) is some(i) and group.find(b) is some(j) {
-    prove group[0].pinout.pins.size == a.pinout.pins.size
-    problems.both_sides_are_involved(meeting(group, pin), i, j, tolerance)
+  prove mates.has(a) and mates.has(b)
+  if mates.find(a) is some(i) and mates.find(b) is some(j) {
+    prove mates[0].pinout.pins.size == a.pinout.pins.size
+    problems.both_sides_are_involved(meeting(mates, pin), i, j, tolerance)
 
     // Both are involved, so the line names both.
-    a_culprit_is_named(group, pin, Problem.voltage_mismatch.text, culprits, i)
-    a_culprit_is_named(group, pin, Problem.voltage_mismatch.text, culprits, j)
+    a_culprit_is_named(mates, pin, Problem.voltage_mismatch.text, culprits, i)
+    a_culprit_is_named(mates, pin, Problem.voltage_mismatch.text, culprits, j)
   }
 }

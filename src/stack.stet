@@ -3,7 +3,8 @@ import unicode
 import ./labels { Label }
 import ./pictures { Picture }
 
-// One connector of the stack, with the picture of it from each board that has it.
+// One connector of the stack, with the picture of it from each board that has it. Pictures of one
+// connector are called mates, since they plug together.
 pub data Joint { pictures: List<Picture> }
   where pictures.size > 0
     and pictures.all(picture => picture.pinout.pins.size == pictures[0].pinout.pins.size)
@@ -14,6 +15,7 @@ pub fn Joint.pin_count(self) -> Int { @pictures[0].pinout.pins.size }
 // Returns the labels of the pins that meet at one position, in the order of the pictures.
 pub fn Joint.contact(self, pin: Int) -> List<Label> {
   require 0 <= pin < @pin_count()
+  claim result == meeting(@pictures, pin)
 
   @pictures.map(picture => picture.pinout.pins[pin])
 }
@@ -63,42 +65,44 @@ pub fn assemble(all: [Picture]) -> List<Joint> {
     }
   }
 
-  groups = all.group_by(picture => connector_key(picture)).values()
-  prove every group in groups {
-    group.size > 0 and group == pictures_of(all, connector_key(group[0]))
+  by_connector = all.group_by(picture => connector_key(picture)).values()
+  prove every mates in by_connector {
+    mates.size > 0 and mates == pictures_of(all, connector_key(mates[0]))
   }
 
-  prove every a in all { groups.has(pictures_of(all, connector_key(a))) }
+  prove every a in all { by_connector.has(pictures_of(all, connector_key(a))) }
   prove if fit_together(all) {
-    every group in groups { all_fit(group) }
+    every mates in by_connector { all_fit(mates) }
   } by {
-    prove every group in groups { all_fit(group) } by { group_fits(all, connector_key(group[0])) }
+    prove every mates in by_connector { all_fit(mates) } by {
+      mates_fit(all, connector_key(mates[0]))
+    }
   }
 
-  prove if every group in groups { all_fit(group) } { fit_together(all) } by {
-    prove every a in all { fit_on(all, connector_key(a)) } by { group_fits(all, connector_key(a)) }
+  prove if every mates in by_connector { all_fit(mates) } { fit_together(all) } by {
+    prove every a in all { fit_on(all, connector_key(a)) } by { mates_fit(all, connector_key(a)) }
   }
 
-  groups.map(group => join(group))
+  by_connector.map(mates => join(mates))
 }
 
-fn join(group: [Picture]) -> Joint {
-  require group.size > 0
-  claim if succeeds { result.pictures == group }
-  claim succeeds == all_fit(group)
+fn join(mates: [Picture]) -> Joint {
+  require mates.size > 0
+  claim if succeeds { result.pictures == mates }
+  claim succeeds == all_fit(mates)
   claim if fails misfit {
-    group.has(misfit.picture) and group.has(misfit.earlier) and is_true(misfit)
+    mates.has(misfit.picture) and mates.has(misfit.earlier) and is_true(misfit)
   }
 
-  first = group[0]
+  first = mates[0]
   var by_board = Map<Text, Size>()
-  for index, picture in group {
-    invariant every key, at in by_board { at < index and unicode.name_key(group[at].board) == key }
-    invariant every at in 0..index { by_board.get(unicode.name_key(group[at].board)) == at }
+  for index, picture in mates {
+    invariant every key, at in by_board { at < index and unicode.name_key(mates[at].board) == key }
+    invariant every at in 0..index { by_board.get(unicode.name_key(mates[at].board)) == at }
 
     board = board_key(picture)
     if by_board.get(board) is some(earlier) {
-      fail Misfit { picture, earlier: group[earlier], cause: :drawn_twice }
+      fail Misfit { picture, earlier: mates[earlier], cause: :drawn_twice }
     }
 
     by_board[board] = index
@@ -113,7 +117,7 @@ fn join(group: [Picture]) -> Joint {
     }
   }
 
-  Joint { pictures: group }
+  Joint { pictures: mates }
 }
 
 // Every two pictures of one connector fit.
@@ -129,9 +133,18 @@ pub spec fn pictures_of(all: [Picture], key: Str) -> [Picture] {
   all.filter(picture => connector_key(picture) == key)
 }
 
-spec fn all_fit(group: [Picture]) -> Bool {
-  every i, a in group {
-    every j, b in group { i == j or fits(a, b) }
+// The labels that meet on one contact.
+pub spec fn meeting(mates: [Picture], pin: Int) -> [Label] {
+  mates.map(picture => label_on(picture, pin))
+}
+
+pub spec fn label_on(picture: Picture, pin: Int) -> Label {
+  picture.pinout.pins.get(pin) else Label { name: "", role: :unconnected }
+}
+
+spec fn all_fit(mates: [Picture]) -> Bool {
+  every i, a in mates {
+    every j, b in mates { i == j or fits(a, b) }
   }
 }
 
@@ -161,26 +174,26 @@ spec fn fit_on(all: [Picture], key: Str) -> Bool {
 }
 
 // Picking out one connector's pictures keeps every pair of them. This is by induction on the list.
-proof fn group_fits(all: [Picture], key: Str) {
+proof fn mates_fit(all: [Picture], key: Str) {
   claim all_fit(pictures_of(all, key)) == fit_on(all, key)
 
   if all.last() is some(last) {
     rest = all[..all.size - 1]
-    group_fits(rest, key)
-    group = pictures_of(rest, key)
-    if connector_key(last) == key { prove pictures_of(all, key) == group + [last] }
+    mates_fit(rest, key)
+    mates = pictures_of(rest, key)
+    if connector_key(last) == key { prove pictures_of(all, key) == mates + [last] }
   }
 }
 
 // Two pictures of one connector are from different boards.
 pub proof fn is_on_two_boards(all: [Picture], key: Str) {
-  spec group = pictures_of(all, key)
+  spec mates = pictures_of(all, key)
 
-  require fit_together(all), group.size > 1
+  require fit_together(all), mates.size > 1
 
-  claim all.has(group[0]) and connector_key(group[0]) == key
-  claim all.has(group[1]) and connector_key(group[1]) == key
-  claim board_key(group[0]) != board_key(group[1])
+  claim all.has(mates[0]) and connector_key(mates[0]) == key
+  claim all.has(mates[1]) and connector_key(mates[1]) == key
+  claim board_key(mates[0]) != board_key(mates[1])
 
-  group_fits(all, key)
+  mates_fit(all, key)
 }

@@ -1,19 +1,19 @@
 // Lemmas that help to prove the report's claims.
 part of report
 
-proof fn a_culprit_is_named(group: [Picture], pin: Int, title: [u8], culprits: [Int], at: Int) {
-  require 0 <= at < group.size, culprits.has(at)
-  claim line_for(group, pin, title, culprits).contains(mention(group[at], pin))
+proof fn a_culprit_is_named(mates: [Picture], pin: Int, title: [u8], culprits: [Int], at: Int) {
+  require 0 <= at < mates.size, culprits.has(at)
+  claim line_for(mates, pin, title, culprits).contains(mention(mates[at], pin))
 }
 
-spec fn all_supplies_agree(group: [Picture]) -> Bool {
-  every a in group {
-    every b in group { supplies_agree(a.pinout.pins, b.pinout.pins) }
+spec fn all_supplies_agree(mates: [Picture]) -> Bool {
+  every a in mates {
+    every b in mates { supplies_agree(a.pinout.pins, b.pinout.pins) }
   }
 }
 
 proof fn a_sound_joint_agrees(joint: Joint, tolerance: Tolerance) {
-  require is_sound(joint, tolerance)
+  require is_sound(joint.pictures, tolerance)
   claim all_supplies_agree(joint.pictures)
 
   // Each picture's pin is on the contact, where any two voltages are compared.
@@ -25,7 +25,7 @@ proof fn a_sound_joint_agrees(joint: Joint, tolerance: Tolerance) {
 
 spec fn passes(joint: Joint, plan: Plan?, tolerance: Tolerance) -> Bool {
   opaque
-  is_sound(joint, tolerance)
+  is_sound(joint.pictures, tolerance)
     and if plan is some(agreed) { deviations.is_planned(joint.pictures, agreed, tolerance) }
 }
 
@@ -33,10 +33,10 @@ spec fn has_joint(key: Str, joints: [Joint]) -> Bool {
   any joint in joints { stack.connector_key(joint.pictures[0]) == key }
 }
 
-spec fn shows_all(text: [u8], group: [Picture], plan: Plan?, tolerance: Tolerance) -> Bool {
+spec fn shows_all(text: [u8], mates: [Picture], plan: Plan?, tolerance: Tolerance) -> Bool {
   opaque
-  shows_problems(text, group, tolerance)
-    and if plan is some(agreed) { shows_deviations(text, group, agreed, tolerance) }
+  shows_problems(text, mates, tolerance)
+    and if plan is some(agreed) { shows_deviations(text, mates, agreed, tolerance) }
 }
 
 proof fn each_connector_is_shown(
@@ -68,12 +68,12 @@ proof fn each_connector_is_shown(
 proof fn more_text_shows_as_much(
   before: [u8],
   text: [u8],
-  group: [Picture],
+  mates: [Picture],
   plan: Plan?,
   tolerance: Tolerance,
 ) {
-  require text.starts_with(before), shows_all(before, group, plan, tolerance)
-  claim shows_all(text, group, plan, tolerance)
+  require text.starts_with(before), shows_all(before, mates, plan, tolerance)
+  claim shows_all(text, mates, plan, tolerance)
 }
 
 // Every problem on the contact has a finding.
@@ -121,8 +121,6 @@ proof fn deviations_are_shown(
   }
 
   claim shows_deviations(text, joint.pictures, plan, tolerance)
-
-  prove every pin in 0..joint.pin_count() { joint.contact(pin) == meeting(joint.pictures, pin) }
 }
 
 proof fn no_findings_means_no_problems(
@@ -152,7 +150,7 @@ proof fn no_findings_means_no_problems(
 proof fn joints_or_pictures(all: [Picture], joints: [Joint], plan: Plan?, tolerance: Tolerance) {
   require are_joints_of(joints, all)
   claim all_pass(joints, plan, tolerance)
-    == ((every joint in joints { is_sound(joint, tolerance) })
+    == ((every joint in joints { is_sound(joint.pictures, tolerance) })
       and if plan is some(agreed) { deviations.is_as_planned(all, agreed, tolerance) })
   claim if plan is some(agreed) {
     every key, _ in agreed.sections { has_joint(key, joints) == deviations.is_drawn(key, all) }
@@ -162,7 +160,7 @@ proof fn joints_or_pictures(all: [Picture], joints: [Joint], plan: Plan?, tolera
 
   prove every joint in joints {
     passes(joint, plan, tolerance)
-      == (is_sound(joint, tolerance)
+      == (is_sound(joint.pictures, tolerance)
         and if plan is some(agreed) { deviations.is_planned(joint.pictures, agreed, tolerance) })
   } by {
     unfold passes(joint, plan, tolerance) 1
