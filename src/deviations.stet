@@ -3,7 +3,19 @@ import ./labels { Label, Volts }
 import ./pictures { Picture }
 import ./plans { Plan, Row, Section }
 import ./problems { Tolerance }
-import ./stack { connector_key, pictures_of }
+import ./stack { Joint, connector_key, pictures_of }
+
+// How one connector stands with the plan. Its pins are only compared if it's lined up.
+pub type Standing = no_plan | unplanned | other_size(planned_size: Size) | lined_up(read Section)
+
+pub fn standing_of(joint: Joint, plan: Plan?) -> Standing {
+  claim stands(joint.pictures[0], plan, result)
+
+  agreed = plan else return :no_plan
+  section = agreed.sections.get(connector_key(joint.pictures[0])) else return :unplanned
+  size = section.pins.size
+  if size == joint.pin_count() { :lined_up(section) } else { :other_size(size) }
+}
 
 // Returns the positions of the contact's pins that are off plan. A spare contact has no row.
 pub fn culprits(contact: [Label], planned: Frozen<Row>?, tolerance: Tolerance) -> List<Int> {
@@ -48,6 +60,16 @@ fn is_off_plan(label: Label, planned: Frozen<Row>?, tolerance: Tolerance) -> Boo
   volts = problems.voltage(label.role) else return row.is_required
   allowance: Tolerance = if problems.carries_power(label.role) { 0 } else { tolerance }
   not problems.voltages_match(volts, row.volts, allowance) or not row.has_name(label.name)
+}
+
+pub spec fn stands(picture: Picture, plan: Plan?, standing: Standing) -> Bool {
+  agreed = plan else return standing is :no_plan
+  section = agreed.sections.get(connector_key(picture)) else return standing is :unplanned
+  if section.pins.size == picture.pinout.pins.size {
+    standing is :lined_up(used) and identical(used, section)
+  } else {
+    standing is :other_size(size) and size == section.pins.size
+  }
 }
 
 // The rule again, as what a pin may be. It shares only `pin_key` with the code above.

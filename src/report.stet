@@ -2,7 +2,7 @@
 part specs/report, proofs/report
 
 import unicode
-import ./deviations
+import ./deviations { Standing }
 import ./groups { Group }
 import ./labels { Label }
 import ./pictures { Picture }
@@ -157,11 +157,11 @@ fn add_joint(edit text: Text, joint: Joint, plan: Plan?, tolerance: Tolerance) -
   claim shows_all(text, joint.pictures, plan, tolerance)
   claim (result == 0) == passes(joint, plan, tolerance)
 
-  section = matching_section(joint, plan)
-  found = findings(joint, section, tolerance)
-  lines = problem_lines(joint, plan, found)
-  hints = if section is some(planned) { marker_hints(joint, planned, tolerance) } else { [] }
-  add_table_and_lines(edit text, joint.name(), pin_table(joint, section, found), lines + hints)
+  standing = deviations.standing_of(joint, plan)
+  found = findings(joint, standing, tolerance)
+  lines = problem_lines(joint, standing, found)
+  hints = if standing is :lined_up(planned) { marker_hints(joint, planned, tolerance) } else { [] }
+  add_table_and_lines(edit text, joint.name(), pin_table(joint, standing, found), lines + hints)
 
   prove every at, finding in found {
     has_line(text, line_for(joint.pictures, finding.pin, finding.title, finding.culprits))
@@ -173,13 +173,14 @@ fn add_joint(edit text: Text, joint: Joint, plan: Plan?, tolerance: Tolerance) -
   prove shows_problems(text, joint.pictures, tolerance)
 
   if plan is some(agreed) {
-    proof deviations_are_shown(text, joint, agreed, section, found, tolerance)
+    proof deviations_are_shown(text, joint, agreed, standing, found, tolerance)
   }
 
-  proof no_findings_means_no_problems(joint, section, found, tolerance)
+  proof no_findings_means_no_problems(joint, standing, found, tolerance)
   prove if plan is some(agreed) {
     deviations.is_planned(joint.pictures, agreed, tolerance)
-      == (section is some(planned) and deviations.all_follow(joint.pictures, planned, tolerance))
+      == (standing is :lined_up(planned)
+        and deviations.all_follow(joint.pictures, planned, tolerance))
   }
 
   lines.size
@@ -229,30 +230,24 @@ fn add_paragraph(edit text: Text, lines: [Text]) {
   if not lines.is_empty() { text.add("\n") }
 }
 
-// Returns the section that the joint's pins are compared with. One of another size isn't lined up.
-fn matching_section(joint: Joint, plan: Plan?) -> read Section? {
-  section = try (try plan).sections.get(stack.connector_key(joint.pictures[0]))
-  if section.pins.size == joint.pin_count() { section } else { none }
-}
-
-fn findings(joint: Joint, section: read Section?, tolerance: Tolerance) -> List<Finding> {
-  proved require if section is some(planned) { planned.pins.size == joint.pin_count() }
+fn findings(joint: Joint, standing: Standing, tolerance: Tolerance) -> List<Finding> {
+  proved require if standing is :lined_up(planned) { planned.pins.size == joint.pin_count() }
   claim every finding in result {
     0 <= finding.pin < joint.pin_count()
-      and is_real(finding, joint.contact(finding.pin), section, tolerance)
+      and is_real(finding, joint.contact(finding.pin), standing, tolerance)
   }
 
   claim every pin in 0..joint.pin_count() {
-    lists_all(result, pin, joint.contact(pin), section, tolerance)
+    lists_all(result, pin, joint.contact(pin), standing, tolerance)
   }
 
   var found = List<Finding>()
   for pin in 0..joint.pin_count() {
     invariant every done in 0..pin {
-      lists_all(found, done, joint.contact(done), section, tolerance)
+      lists_all(found, done, joint.contact(done), standing, tolerance)
     }
 
-    found.append(findings_on(pin, joint.contact(pin), section, tolerance))
+    found.append(findings_on(pin, joint.contact(pin), standing, tolerance))
   }
 
   found
@@ -261,15 +256,15 @@ fn findings(joint: Joint, section: read Section?, tolerance: Tolerance) -> List<
 fn findings_on(
   pin: Int,
   contact: [Label],
-  section: read Section?,
+  standing: Standing,
   tolerance: Tolerance,
 ) -> List<Finding> {
-  proved require if section is some(planned) { 0 <= pin < planned.pins.size }
+  proved require if standing is :lined_up(planned) { 0 <= pin < planned.pins.size }
   claim every finding in result {
-    finding.pin == pin and is_real(finding, contact, section, tolerance)
+    finding.pin == pin and is_real(finding, contact, standing, tolerance)
   }
 
-  claim lists_all(result, pin, contact, section, tolerance)
+  claim lists_all(result, pin, contact, standing, tolerance)
 
   var found = List<Finding>()
   for at, problem in Problem.all {
@@ -283,7 +278,7 @@ fn findings_on(
     if not culprits.is_empty() { found.push(Finding { pin, title: problem.text, culprits }) }
   }
 
-  if section is some(planned) {
+  if standing is :lined_up(planned) {
     culprits = deviations.culprits(contact, planned.pins[pin], tolerance)
     if not culprits.is_empty() {
       found.push(Finding { pin, title: off_plan_title(planned.pins[pin]), culprits })
@@ -295,7 +290,7 @@ fn findings_on(
 
 fn off_plan_title(planned: Frozen<Row>?) -> Text { "off plan ({plans.written(planned)})" }
 
-fn pin_table(joint: Joint, section: read Section?, found: [Finding]) -> Text {
+fn pin_table(joint: Joint, standing: Standing, found: [Finding]) -> Text {
   flagged = Set.of(found.map(finding => finding.pin))
   var rows = List<List<Text>>()
   rows.push(["Pin"] + joint.pictures.map(picture => picture.board))
@@ -304,7 +299,7 @@ fn pin_table(joint: Joint, section: read Section?, found: [Finding]) -> Text {
     rows.push([number] + joint.contact(pin).map(label => label.written()))
   }
 
-  if section is some(planned) {
+  if standing is :lined_up(planned) {
     rows[0].insert(1, "Plan")
     for pin, row in planned.pins { rows[pin + 1].insert(1, plans.written(row)) }
   }
@@ -313,11 +308,11 @@ fn pin_table(joint: Joint, section: read Section?, found: [Finding]) -> Text {
 }
 
 // The problems of the connector as a whole come before those of its pins.
-fn problem_lines(joint: Joint, plan: Plan?, found: [Finding]) -> List<Text> {
+fn problem_lines(joint: Joint, standing: Standing, found: [Finding]) -> List<Text> {
   claim result.size
     == found.size
       + (if joint.pictures.size == 1 { 1 } else { 0 })
-      + if plan is not none and matching_section(joint, plan) is none { 1 } else { 0 }
+      + if standing is :unplanned | :other_size(_) { 1 } else { 0 }
 
   // The lines about pins are those of the findings, so none is about a problem that isn't there.
   claim every at, finding in found {
@@ -326,17 +321,13 @@ fn problem_lines(joint: Joint, plan: Plan?, found: [Finding]) -> List<Text> {
   }
 
   claim if joint.pictures is [only] { result.has(meets_nothing_line(only)) }
-  claim if plan is some(agreed) and disagreement(joint.pictures[0], agreed) is some(line) {
-    result.has(line)
-  }
+  claim if standing_line(joint, standing) is some(line) { result.has(line) }
 
   var lines = List<Text>()
 
   // If the name is misspelled, these pins were compared with nothing, so it mustn't pass.
   if joint.pictures is [only] { lines.push(meets_nothing_line(only)) }
-  if plan is some(agreed) and disagreement(joint.pictures[0], agreed) is some(line) {
-    lines.push(line)
-  }
+  if standing_line(joint, standing) is some(line) { lines.push(line) }
 
   lines + found.map(finding => finding_line(joint, finding))
 }
@@ -345,19 +336,20 @@ fn meets_nothing_line(only: Picture) -> Text {
   "{only.connector} meets nothing: only {only.board} has a connector of that name"
 }
 
-fn disagreement(picture: Picture, plan: Plan) -> Text? {
-  claim match plan.sections.get(stack.connector_key(picture)) {
-    none => result is some(line) and line.bytes == unplanned_line(picture.connector)
-    some(section) if section.pins.size == picture.pinout.pins.size => result is none
-    some(section) => result is some(line)
-      and line.bytes
-        == other_size_line(picture.connector, picture.pinout.pins.size, section.pins.size)
+fn standing_line(joint: Joint, standing: Standing) -> Text? {
+  claim match standing {
+    :no_plan | :lined_up(_) => result is none
+    :unplanned => result is some(line) and line.bytes == unplanned_line(joint.name())
+    :other_size(planned) => result is some(line)
+      and line.bytes == other_size_line(joint.name(), joint.pin_count(), planned)
   }
 
-  (name, size) = (picture.connector, picture.pinout.pins.size)
-  section = plan.sections.get(stack.connector_key(picture)) else return "{name} isn't in the plan"
-  if section.pins.size == size { return none }
-  "{name} has {size} pins, but the plan has {section.pins.size}"
+  match standing {
+    :no_plan | :lined_up(_) => none
+    :unplanned => "{joint.name()} isn't in the plan"
+    :other_size(planned) =>
+      "{joint.name()} has {joint.pin_count()} pins, but the plan has {planned}"
+  }
 }
 
 // These help to explain the problems, and aren't counted among them.

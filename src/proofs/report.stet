@@ -81,7 +81,7 @@ spec fn lists_all(
   found: [Finding],
   pin: Int,
   contact: [Label],
-  section: read Section?,
+  standing: Standing,
   tolerance: Tolerance,
 ) -> Bool {
   (every problem: Problem {
@@ -89,7 +89,7 @@ spec fn lists_all(
       lists(found, pin, problem.text, problems.involved(contact, problem, tolerance))
     }
   })
-    and if section is some(planned) and planned.pins.get(pin) is some(row) {
+    and if standing is :lined_up(planned) and planned.pins.get(pin) is some(row) {
       if deviations.has(contact, row, tolerance) {
         lists(found, pin, off_plan_title(row), deviations.involved(contact, row, tolerance))
       }
@@ -106,14 +106,14 @@ proof fn deviations_are_shown(
   text: [u8],
   joint: Joint,
   plan: Plan,
-  section: read Section?,
+  standing: Standing,
   found: [Finding],
   tolerance: Tolerance,
 ) {
-  require identical(section, matching_section(joint, plan))
-  require if disagreement(joint.pictures[0], plan) is some(line) { has_line(text, line) }
+  require deviations.stands(joint.pictures[0], plan, standing)
+  require if standing_line(joint, standing) is some(line) { has_line(text, line) }
   require every pin in 0..joint.pin_count() {
-    lists_all(found, pin, joint.contact(pin), section, tolerance)
+    lists_all(found, pin, joint.contact(pin), standing, tolerance)
   }
 
   require every finding in found {
@@ -125,25 +125,27 @@ proof fn deviations_are_shown(
 
 proof fn no_findings_means_no_problems(
   joint: Joint,
-  section: read Section?,
+  standing: Standing,
   found: [Finding],
   tolerance: Tolerance,
 ) {
-  require if section is some(planned) { planned.pins.size == joint.pin_count() }
+  require if standing is :lined_up(planned) { planned.pins.size == joint.pin_count() }
   require every finding in found {
     0 <= finding.pin < joint.pin_count()
-      and is_real(finding, joint.contact(finding.pin), section, tolerance)
+      and is_real(finding, joint.contact(finding.pin), standing, tolerance)
   }
 
   require every pin in 0..joint.pin_count() {
-    lists_all(found, pin, joint.contact(pin), section, tolerance)
+    lists_all(found, pin, joint.contact(pin), standing, tolerance)
   }
 
   claim found.is_empty()
     == ((every pin in 0..joint.pin_count() {
       every problem: Problem { not problems.has(joint.contact(pin), problem, tolerance) }
     })
-      and if section is some(planned) { deviations.all_follow(joint.pictures, planned, tolerance) })
+      and if standing is :lined_up(planned) {
+        deviations.all_follow(joint.pictures, planned, tolerance)
+      })
 }
 
 // The joints are as planned just when the pictures that they were made from are.

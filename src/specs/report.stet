@@ -11,7 +11,7 @@ spec fn supplies_agree(a: [Label], b: [Label]) -> Bool {
 spec fn is_real(
   finding: Finding,
   contact: [Label],
-  section: read Section?,
+  standing: Standing,
   tolerance: Tolerance,
 ) -> Bool {
   (any problem: Problem {
@@ -19,7 +19,7 @@ spec fn is_real(
       and finding.title == problem.text
       and finding.culprits == problems.involved(contact, problem, tolerance)
   })
-    or (section is some(planned)
+    or (standing is :lined_up(planned)
       and planned.pins.get(finding.pin) is some(row)
       and deviations.has(contact, row, tolerance)
       and finding.title == off_plan_title(row)
