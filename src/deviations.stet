@@ -9,6 +9,7 @@ import ./stack { Joint, connector_key, pictures_of }
 pub type Standing = no_plan | unplanned | other_size(planned_size: Size) | lined_up(read Section)
 
 pub fn standing_of(joint: Joint, plan: Plan?) -> Standing {
+  from plan
   claim stands(joint.pictures[0], plan, result)
 
   agreed = plan else return :no_plan

@@ -1,40 +1,28 @@
 // What the report has to say, in the terms that its claims use.
 part of report
 
-spec fn supplies_agree(a: [Label], b: [Label]) -> Bool {
-  a.size == b.size and every pin in 0..a.size {
-    if a[pin].role is :supply(x) | :load(x) and b[pin].role is :supply(y) | :load(y) { x == y }
+spec fn shows_all_problems(text: [u8], all: [Picture], tolerance: Tolerance) -> Bool {
+  every a in all {
+    shows_problems(text, pictures_of(all, connector_key(a)), tolerance)
   }
 }
 
-// The finding is about a problem that's there, and has just the boards that are involved.
-spec fn is_real(
-  finding: Finding,
-  contact: [Label],
-  standing: Standing,
-  tolerance: Tolerance,
-) -> Bool {
-  (any problem: Problem {
-    problems.has(contact, problem, tolerance)
-      and finding.title == problem.text
-      and finding.culprits == problems.involved(contact, problem, tolerance)
+// With no picture, a missing connector's line would have no break before it. But a run always has
+// a picture.
+spec fn shows_all_deviations(text: [u8], all: [Picture], plan: Plan, tolerance: Tolerance) -> Bool {
+  (every a in all {
+    shows_deviations(text, pictures_of(all, connector_key(a)), plan, tolerance)
   })
-    or (standing is :lined_up(planned)
-      and planned.pins.get(finding.pin) is some(row)
-      and deviations.has(contact, row, tolerance)
-      and finding.title == off_plan_title(row)
-      and finding.culprits == deviations.involved(contact, row, tolerance))
-}
-
-// The connector that these pictures show is on at least two boards, and has no problem.
-spec fn is_sound(mates: [Picture], tolerance: Tolerance) -> Bool {
-  mates.size > 1 and every pin in 0..mates[0].pinout.pins.size {
-    every problem: Problem { not problems.has(meeting(mates, pin), problem, tolerance) }
-  }
+    and every key, section in plan.sections {
+      all.is_empty()
+        or deviations.is_drawn(key, all)
+        or has_line(text, missing_line(section.connector))
+    }
 }
 
 // The text has a line for each problem on the connector that these pictures show.
 spec fn shows_problems(text: [u8], mates: [Picture], tolerance: Tolerance) -> Bool {
+  opaque
   mates.size > 0
     and (if mates is [only] { has_line(text, meets_nothing_line(only)) })
     and every pin in 0..mates[0].pinout.pins.size {
@@ -60,8 +48,7 @@ spec fn shows_deviations(text: [u8], mates: [Picture], plan: Plan, tolerance: To
   opaque
   first = mates.first() else return false
   (name, size) = (first.connector.bytes, first.pinout.pins.size)
-  section =
-    plan.sections.get(stack.connector_key(first)) else return has_line(text, unplanned_line(name))
+  section = plan.sections.get(connector_key(first)) else return has_line(text, unplanned_line(name))
   if section.pins.size != size {
     return has_line(text, other_size_line(name, size, section.pins.size))
   }
@@ -124,11 +111,11 @@ pub proof fn a_mismatch_is_printed(
   pin: Int,
   tolerance: Tolerance,
 ) {
-  require all.has(a), all.has(b), stack.connector_key(a) == stack.connector_key(b)
+  require all.has(a), all.has(b), connector_key(a) == connector_key(b)
   require stack.fit_together(all), 0 <= pin < a.pinout.pins.size, pin < b.pinout.pins.size
   require problems.must_be_reported(a.pinout.pins[pin].role, b.pinout.pins[pin].role, tolerance)
 
-  spec mates = stack.pictures_of(all, stack.connector_key(a))
+  spec mates = pictures_of(all, connector_key(a))
   spec culprits = problems.involved(meeting(mates, pin), :voltage_mismatch, tolerance)
   spec line = line_for(mates, pin, Problem.voltage_mismatch.text, culprits)
   claim if check(all, plan, tolerance) returns report { has_line(report.text, line) }
