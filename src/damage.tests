@@ -73,7 +73,7 @@ test "a damaged picture is refused, or has every word on the pin where it's draw
 
 const satellite: [u8] = embed "../examples/satellite.txt"
 
-test "so is the example, whichever character is removed or has a space or a dash put before it" {
+test "the example is refused or read as drawn, with any character cut, or a space or dash added" {
   text = satellite.utf8() else panic("the example is text")
   for at in 0..text.size {
     for next in [

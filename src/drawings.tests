@@ -165,7 +165,7 @@ test "a line before a voltage could be its sign, so it's refused" {
     == "1: can't read `VEE load 12V`, the label of the right pin: {unclear_sign}"
 }
 
-test "so is one before or just above a voltage that's read downward" {
+test "a stroke before or just above a voltage that's read downward is refused" {
   voltage = each("-- 12V", "  ─12V", "   --\n   12V", "    ─\n\n   12V", "  +-\n   |\n   12V")
   expect refusal("   VEE\n   load\n{voltage}\n   *\n   o\n   GND")
     .ends_with("can't read `VEE load 12V`, the label of the pin in column 4: {unclear_sign}")
@@ -185,7 +185,7 @@ test "another pin's word doesn't hide the line above a voltage" {
   expect refusal(picture).ends_with(unclear_sign)
 }
 
-test "nor does a tab before that line" {
+test "a tab doesn't hide the stroke above a voltage" {
   picture = "        VEE\n        load\n\t--\n        12V\n        *\n        o\n        GND"
   expect refusal(picture) == "3: a tab has no fixed width, so a sideways picture has to use spaces"
 }

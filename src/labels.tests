@@ -1,6 +1,6 @@
 fn read(text: Str) -> Label { parse(text.words().list()) }
 
-test "each role" {
+test "a label can have each of the seven roles" {
   expect read("VBAT supply 7.4V") == Label { name: "VBAT", role: :supply(7.4) }
   expect read("VEE load -12V").role == :load(-12)
   expect read("TX out 3.3V").role == :output(3.3)
@@ -85,7 +85,10 @@ test "every short word is read as a plain reader reads it" { expect_plain_readin
 
 type Digit = Int where 0 <= it <= 9
 
-test "so is a long voltage, in either spelling" (whole: u32, fraction: List<Digit>) {
+test "a long voltage is read as a plain reader reads it, in either spelling" (
+  whole: u32,
+  fraction: List<Digit>,
+) {
   sign = each("", "+", "-")
   digits = fraction.first_items(8).map(digit => "{digit}").join("")
   word = each("{sign}{whole}.{digits}V", "{sign}{whole}V{digits}", "{sign}{whole}.{digits}000v")

@@ -97,7 +97,7 @@ test "the example has its three mistakes" with scenarios {
 
 test "a misspelled connector doesn't pass for a clean stack" with scenarios {
   with_tool(() => {
-    write_file("other", "board: Other\nconnector: HI\nview: top\nV supply 9V * o GND")
+    write_file("other", picture("Other", "HI", "V supply 9V"))
     run = run_command("power radio other")
     expect run.exit_code == 1
     expect run.stdout.ends_with(
@@ -136,10 +136,10 @@ test "a reader that goes away ends the tool with 141" with scenarios {
 
 // Two 5V boards on H1, and two 12V boards whose connector is written as given.
 fn five_and_twelve(connector: Str) -> Text {
-  "board: A\nconnector: H1\nview: top\nV supply 5V * o GND\n"
-    + "board: B\nconnector: H1\nview: top\nV load 5V * o GND\n"
-    + "board: C\nconnector: {connector}\nview: top\nV supply 12V * o GND\n"
-    + "board: D\nconnector: {connector}\nview: top\nV load 12V * o GND\n"
+  picture("A", "H1", "V supply 5V")
+    + picture("B", "H1", "V load 5V")
+    + picture("C", connector, "V supply 12V")
+    + picture("D", connector, "V load 12V")
 }
 
 test "an invisible character in a connector's name doesn't hide a mismatch" with scenarios {
@@ -149,10 +149,11 @@ test "an invisible character in a connector's name doesn't hide a mismatch" with
   })
 }
 
-test "nor does a comment or an outline after the name" with scenarios {
+test "a comment or an outline after a connector's name is refused, and hides no mismatch"
+    with scenarios {
   with_tool(() => {
     expect run_command("", input: five_and_twelve(each("H1  # main header", "H1 -----", "H1 |")))
-      == refused("stdin:10: a connector's name can't have a comment or an outline beside it")
+      == refused("stdin:12: a connector's name can't have a comment or an outline beside it")
   })
 }
 
@@ -160,8 +161,7 @@ test "a comment or an outline after a board's name doesn't make it a second boar
   input = picture("Radio", "H1", "VCC supply 3.3V")
     + picture(each("Radio # rev B", "Radio |"), "H1", "VCC load 3.3V")
   with_tool(() => {
-    write_file("boards.txt", input)
-    expect run_command("boards.txt")
+    expect run_on_file(input)
       == refused("boards.txt:6: a board's name can't have a comment or an outline beside it")
   })
 }
@@ -175,10 +175,10 @@ test "files that each begin with a byte-order mark can be piped in together" wit
 
 test "two pairs of boards that nothing joins aren't called clean" with scenarios {
   name = each("HI", "H 1", "H-1", "H1 (main)")
-  input = "board: Power\nconnector: H1\nview: top\nV supply 5V * o GND\n\n"
-    + "board: OBC\nconnector: H1\nview: underside\nGND o * V load 5V\n\n"
-    + "board: Battery\nconnector: {name}\nview: top\nV supply 12V * o GND\n\n"
-    + "board: Radio\nconnector: {name}\nview: top\nV load 12V * o GND\n\n"
+  input = picture("Power", "H1", "V supply 5V")
+    + from_below("OBC", "H1", "V load 5V")
+    + picture("Battery", name, "V supply 12V")
+    + picture("Radio", name, "V load 12V")
   stdout = """
     Connector H1
     Pin  Power        OBC
@@ -203,6 +203,11 @@ test "two pairs of boards that nothing joins aren't called clean" with scenarios
 // A connector of two pins, seen from the top. The second is GND.
 fn picture(board: Str, connector: Str, label: Str = "SDA io 3.3V") -> Text {
   "board: {board}\nconnector: {connector}\nview: top\n{label} * o GND\n\n"
+}
+
+// The same connector as `picture` draws, seen from the underside.
+fn from_below(board: Str, connector: Str, label: Str = "SDA io 3.3V") -> Text {
+  "board: {board}\nconnector: {connector}\nview: underside\nGND o * {label}\n\n"
 }
 
 test "separate stacks don't hide the problems on their contacts" with scenarios {
@@ -382,7 +387,7 @@ test "a connector that only some boards have is fine if they make one group" wit
     + picture("OBC", "H1", "V load 5V")
     + picture("Radio", "H1", "V load 5V")
     + picture("Radio", "ANT")
-    + "board: Antenna\nconnector: ANT\nview: underside\nGND o * SDA io 3.3V\n\n"
+    + from_below("Antenna", "ANT")
   stdout = """
     Connector H1
     Pin  Power        OBC        Radio
@@ -416,9 +421,15 @@ test "separate stacks get no report if a picture is refused" with scenarios {
 }
 
 // Runs the tool on a plan in plan.txt, and pictures on standard input.
-fn run_with_plan(plan: Str, input: Str) -> CommandResult {
+fn run_with_plan(plan: Str, input: Str, options: Str = "") -> CommandResult {
   write_file("plan.txt", plan)
-  run_command("--plan plan.txt", input: input)
+  run_command("--plan plan.txt {options}", input: input)
+}
+
+// Runs the tool on pictures in boards.txt.
+fn run_on_file(boards: Str, options: Str = "") -> CommandResult {
+  write_file("boards.txt", boards)
+  run_command("boards.txt {options}")
 }
 
 test "a connector that's unplanned, has another size or is missing is one problem" with scenarios {
@@ -453,8 +464,10 @@ test "a connector that's unplanned, has another size or is missing is one proble
 }
 
 test "a malformed plan is refused, with its file and line" with scenarios {
-  input = "board: Power\nconnector: H1\nview: top\n5V supply 5V  * o  GND\nGND  o o  GND\n\n"
-    + "board: OBC\nconnector: H1\nview: top\n5V load 5V  * o  GND\nGND  o o  GND\n\n"
+  input = picture("Power", "H1", "5V supply 5V")
+    + "GND o o GND\n"
+    + picture("OBC", "H1", "5V load 5V")
+    + "GND o o GND\n"
   with_tool(() => {
     expect run_with_plan("connector: H1\npins: 4\n2-4 GND 0V\n# power\n1,3 5V 5V\n", input)
       == refused("plan.txt:5: pin 3 is listed twice")
@@ -521,9 +534,7 @@ test "boards that follow the plan are clean, and the table shows the plan" with 
 
     """
   with_tool(() => {
-    write_file("plan.txt", agreed_plan)
-    write_file("boards.txt", boards)
-    expect run_command("--plan plan.txt boards.txt") == CommandResult { stdout }
+    expect run_with_plan(agreed_plan, boards) == CommandResult { stdout }
   })
 }
 
@@ -623,8 +634,7 @@ test "off plan comes after a contact's other problems, and lists only those boar
     """
   with_tool(() => {
     write_file("plan.txt", plan)
-    write_file("boards.txt", boards)
-    expect run_command("boards.txt --plan plan.txt") == CommandResult { exit_code: 1, stdout }
+    expect run_on_file(boards, "--plan plan.txt") == CommandResult { exit_code: 1, stdout }
   })
 }
 
@@ -695,37 +705,12 @@ test "a plan finds a name that two boards misspell alike, and compares no other 
     1 SDA 3V3
     2 GND 0V
     """
-  boards = """
-    board: Power
-    connector: H1
-    view: top
-    5V supply 5V  * o  GND
-
-    board: OBC
-    connector: H1
-    view: top
-    5V load 5V  * o  GND
-
-    board: OBC
-    connector: H2
-    view: top
-    SCL io 3V3  * o  GND
-
-    board: Radio
-    connector: H2
-    view: top
-    SDA io 3V3  * o  GND
-
-    board: Radio
-    connector: HI
-    view: top
-    12V load 12V  * o  GND
-
-    board: Battery
-    connector: HI
-    view: top
-    12V supply 12V  * o  GND
-    """
+  boards = picture("Power", "H1", "5V supply 5V")
+    + picture("OBC", "H1", "5V load 5V")
+    + picture("OBC", "H2", "SCL io 3V3")
+    + picture("Radio", "H2", "SDA io 3V3")
+    + picture("Radio", "HI", "12V load 12V")
+    + picture("Battery", "HI", "12V supply 12V")
   stdout = """
     Connector H1
     Pin  Plan    Power         OBC
@@ -771,32 +756,11 @@ test "missing connectors come after separate stacks, in the plan's order and spe
     connector: H2
     pins: 2
     """
-  boards = """
-    board: Power
-    connector: H1
-    view: top
-    NC  * o  GND
-
-    board: OBC
-    connector: H1
-    view: top
-    NC  * o  GND
-
-    board: Battery
-    connector: H2
-    view: top
-    NC  * o  GND
-
-    board: Radio
-    connector: H2
-    view: top
-    NC  * o  GND
-
-    board: Radio
-    connector: J9
-    view: top
-    VCC load 5V  * o  GND
-    """
+  boards = picture("Power", "H1", "NC")
+    + picture("OBC", "H1", "NC")
+    + picture("Battery", "H2", "NC")
+    + picture("Radio", "H2", "NC")
+    + picture("Radio", "J9", "VCC load 5V")
   stdout = """
     Connector H1
     Pin  Plan    Power  OBC
@@ -890,7 +854,7 @@ test "signals that are within the tolerance are clean, and are shown as declared
   })
 }
 
-test "with no tolerance, or too small a one, they're mismatched" with scenarios {
+test "near signals are mismatched with no tolerance, or too small a one" with scenarios {
   stdout = """
     Connector H1
     Pin  OBC           Radio
@@ -925,7 +889,7 @@ test "a tolerance that isn't a voltage from 0V to 1V is refused, before any file
   })
 }
 
-test "so is a second tolerance, or one with no value" with scenarios {
+test "a second tolerance is refused, and so is one with no value" with scenarios {
   (arguments, message) = each(
     ("--tolerance 0V --tolerance 0V power radio", "--tolerance was given twice"),
     ("--tolerance=0.3V power radio --tolerance=1V", "--tolerance was given twice"),
@@ -1083,9 +1047,7 @@ test "a pin has to be near its row of the plan, and near the other pins too" wit
 
     """
   with_tool(() => {
-    write_file("plan.txt", plan)
-    expect run_command("--tolerance 0.3V --plan plan.txt", input: input)
-      == CommandResult { exit_code: 1, stdout }
+    expect run_with_plan(plan, input, "--tolerance 0.3V") == CommandResult { exit_code: 1, stdout }
   })
 }
 
@@ -1125,9 +1087,7 @@ test "a board that matches the plan backward within the tolerance gets the hint"
 
     """
   with_tool(() => {
-    write_file("plan.txt", plan)
-    expect run_command("--tolerance 0.3V --plan plan.txt", input: input)
-      == CommandResult { exit_code: 1, stdout }
+    expect run_with_plan(plan, input, "--tolerance 0.3V") == CommandResult { exit_code: 1, stdout }
   })
 }
 
@@ -1177,15 +1137,14 @@ test "a gap in a connector is closed up, and only a plan's count shows it" with 
 
     """
   with_tool(() => {
-    write_file("plan.txt", plan)
-    expect run_command("--plan plan.txt", input: input) == CommandResult { exit_code: 1, stdout }
+    expect run_with_plan(plan, input) == CommandResult { exit_code: 1, stdout }
 
     unplanned = run_command("", input: input)
     expect unplanned.exit_code == 0 and unplanned.stdout.ends_with("No problems found.\n")
   })
 }
 
-test "with the missing pins drawn as NC, the short is found without a plan" with scenarios {
+test "a short that a gap would hide is found if the missing pins are drawn as NC" with scenarios {
   input = """
     board: Power
     connector: H1
@@ -1259,13 +1218,11 @@ test "a tolerance doesn't put a wrong power rail on plan" with scenarios {
 
     """
   with_tool(() => {
-    write_file("plan.txt", plan)
-    expect run_command("--plan plan.txt --tolerance 0.3V", input: input)
-      == CommandResult { exit_code: 1, stdout }
+    expect run_with_plan(plan, input, "--tolerance 0.3V") == CommandResult { exit_code: 1, stdout }
   })
 }
 
-test "nor does it let a wrong rail match the plan backward" with scenarios {
+test "a tolerance doesn't let a wrong rail match the plan backward" with scenarios {
   plan = """
     connector: H1
     pins: 6
@@ -1318,9 +1275,7 @@ test "nor does it let a wrong rail match the plan backward" with scenarios {
 
     """
   with_tool(() => {
-    write_file("plan.txt", plan)
-    expect run_command("--plan plan.txt --tolerance 0.3V", input: input)
-      == CommandResult { exit_code: 1, stdout }
+    expect run_with_plan(plan, input, "--tolerance 0.3V") == CommandResult { exit_code: 1, stdout }
   })
 }
 
@@ -1362,15 +1317,13 @@ test "opposite signs don't match, on a contact or in the plan" with scenarios {
 
     """
   with_tool(() => {
-    write_file("plan.txt", plan)
-    expect run_command("--plan plan.txt --tolerance 1V", input: input)
-      == CommandResult { exit_code: 1, stdout }
+    expect run_with_plan(plan, input, "--tolerance 1V") == CommandResult { exit_code: 1, stdout }
   })
 }
 
 const leave_a_space = "runs into a line: leave a space between the line and the word"
 
-test "a leader line that touches a name is refused, and isn't called off plan" with scenarios {
+test "a stroke that touches a name is refused, and isn't called off plan" with scenarios {
   input = """
     board: Power
     connector: H1
@@ -1383,14 +1336,13 @@ test "a leader line that touches a name is refused, and isn't called off plan" w
     GND * o VCC load 5V
     """
   with_tool(() => {
-    write_file("plan.txt", "connector: H1\npins: 2\n1 GND 0V\n2 VCC 5V\n")
-    write_file("boards.txt", input)
-    expect run_command("--plan plan.txt boards.txt")
-      == refused("boards.txt:4: `----VCC` {leave_a_space}")
+    expect run_with_plan("connector: H1\npins: 2\n1 GND 0V\n2 VCC 5V\n", input)
+      == refused("stdin:4: `----VCC` {leave_a_space}")
   })
 }
 
-test "in a sideways picture, that refusal gives the word's line and not its pin's" with scenarios {
+test "a sideways word that a stroke touches is refused at its own line, not its pin's"
+    with scenarios {
   input = """
     board: Power
     connector: H1
@@ -1408,12 +1360,11 @@ test "in a sideways picture, that refusal gives the word's line and not its pin'
       5V
     """
   with_tool(() => {
-    write_file("boards.txt", input)
-    expect run_command("boards.txt") == refused("boards.txt:12: `VCC==+` {leave_a_space}")
+    expect run_on_file(input) == refused("boards.txt:12: `VCC==+` {leave_a_space}")
   })
 }
 
-test "short runs stay in names, and lines that can't be part of one are skipped" with scenarios {
+test "short runs stay in names, and strokes that can't be part of one are skipped" with scenarios {
   plan = """
     connector: H1
     pins: 6
@@ -1454,8 +1405,7 @@ test "short runs stay in names, and lines that can't be part of one are skipped"
 
     """
   with_tool(() => {
-    write_file("plan.txt", plan)
-    expect run_command("--plan plan.txt", input: input) == CommandResult { stdout }
+    expect run_with_plan(plan, input) == CommandResult { stdout }
   })
 }
 
@@ -1619,8 +1569,7 @@ test "a mirror image is refused, with the file and line of both pictures" with s
     NC o o NC
     """
   with_tool(() => {
-    write_file("boards.txt", boards)
-    expect run_command("boards.txt") == refused(
+    expect run_on_file(boards) == refused(
       "boards.txt:8: Radio's H1 is the mirror image of Power's H1 (boards.txt:1), so their marked "
         + "corners can't line up: a view or a marker is wrong, or a footprint is mirrored"
     )
@@ -1641,8 +1590,7 @@ test "a picture of another size is refused, with the file and line of both" with
 test "a stroke that could be a voltage's sign is refused, with its file and line" with scenarios {
   boards = picture("Power", "H1", "VEE supply 12V") + picture("Radio", "H1", "VEE load -- 12V")
   with_tool(() => {
-    write_file("boards.txt", boards)
-    expect run_command("boards.txt") == refused(
+    expect run_on_file(boards) == refused(
       "boards.txt:9: can't read `VEE load 12V`, the label of the left pin: "
         + "the line before the voltage could be a sign: remove it, or write the sign as in -12V"
     )
@@ -1652,8 +1600,7 @@ test "a stroke that could be a voltage's sign is refused, with its file and line
 test "a plan's refusal comes before a picture's, whichever is named first" with scenarios {
   with_tool(() => {
     write_file("plan.txt", "# Agreed\nconnector: H1 # main header\npins: 2\n")
-    write_file("boards.txt", picture("Power", "H1", "VCC supply 5V").replace("*", "o"))
-    expect run_command("boards.txt --plan plan.txt")
+    expect run_on_file(picture("Power", "H1", "VCC supply 5V").replace("*", "o"), "--plan plan.txt")
       == refused("plan.txt:2: a connector's name can't have a comment or an outline beside it")
   })
 }

@@ -19,7 +19,7 @@ fn oriented(letters: Str, view: View?) -> Text {
   "{pinout.pins.map(pin => pin.name).join("")} {pinout.marked_side}"
 }
 
-test "the eight ways to draw one connector" {
+test "the eight ways to draw one connector give the same pins" {
   expect oriented(each("Ab/cd/ef", "ecA/fdb", "fe/dc/bA", "bdf/Ace"), :top) == "abcdef left"
   expect oriented(each("bA/dc/fe", "Ace/bdf", "ef/cd/Ab", "fdb/ecA"), :underside) == "abcdef left"
 }

@@ -1,5 +1,5 @@
-// Makes up a plan and boards that mostly follow it, and compares the whole report with what the
-// ticket's words give. The problems that need no plan are taken from a run without one.
+// Makes up a plan and boards that mostly follow it, and compares the whole report with what
+// README.md's rules give. The problems that need no plan are taken from a run without one.
 import random { Rng }
 import unicode
 import ./labels { Label, Role, Volts }
@@ -256,7 +256,7 @@ test "a plan adds just the problems and hints that the rules give" (seed: u32) {
   compare_with_model(plan, all, 0, edit rng)
 }
 
-test "and so it does with a tolerance, on boards whose voltages drift" (seed: u32) {
+test "a plan adds just what the rules give with a tolerance, as voltages drift" (seed: u32) {
   var rng = random.new(seed)
   (plan, exact) = make_stack(edit rng)
   var all = copy exact

@@ -9,7 +9,7 @@ fn found(roles: [Role], tolerance: Tolerance = 0) -> Text {
     .join(", ")
 }
 
-test "sound contacts" {
+test "a sound contact has no problem" {
   expect found([:supply(5), :load(5), :unconnected, :load(5), :input(5)]) == ""
   expect found([:input(3.3), :output(3.3), :input(3.3)]) == ""
   expect found([:bus(3.3), :bus(3.3), :input(3.3)]) == ""
@@ -86,8 +86,8 @@ test "the largest voltages are compared without overflow" {
   expect found([:bus(-0.000001), :bus(low)], 1) == "mismatched voltages [0, 1]"
 }
 
-// The ticket's rule for two pins, and SPEC.md's for two supply voltages. These are in tenths of a
-// volt.
+// Two pins clash if they're further apart than the tolerance. It doesn't apply to 0V, to opposite
+// signs or to two supply voltages. Each pin is a role and a voltage, in tenths of a volt.
 fn clash(a: (Str, Int), b: (Str, Int), tolerance: Int) -> Bool {
   is_exact = a.1 * b.1 <= 0 or [a.0, b.0].all(role => role == "supply" or role == "load")
   (a.1 - b.1).abs() > if is_exact { 0 } else { tolerance }
