@@ -91,22 +91,22 @@ fn refusal(text: Str) -> Refusal? {
   none
 }
 
-test "a line that touches any word of a drawing is refused there, with what to mend" (
+test "a stroke that touches any word of a drawing is refused there, with what to mend" (
   header: Header,
   sketch: Sketch,
   seed: u32,
 ) {
   var rng = random.new(seed)
   text = draw(sketch, 0, header)
-  drawing = source.lines(text).filter(line => not line.text.has(':'))
+  drawing = source.split_lines(text).filter(line => not line.whole.text.has(':'))
   line = drawing[rng.below(drawing.size)]
   word = line.words[rng.below(line.words.size)].text
   leader = List.filled_by(3 + rng.below(4), _ => ["-", "+", "="][rng.below(3)]).join("")
   touched = each("{leader}{word}", "{word}{leader}", "{word}{leader}{word}")
 
   var lines = text.lines().map(it => "{it}")
-  lines[line.number - 1] = line.text.replace(word, touched)
+  lines[line.whole.number - 1] = line.whole.text.replace(word, touched)
   expect refusal(lines.join("\n")) is some(refused)
-    and refused.line == line.number
+    and refused.line == line.whole.number
     and refused.reason.contains("leave a space")
 }

@@ -1,6 +1,6 @@
 // Returns the labels row by row, and then where the markers are.
 fn summary(picture: Str) -> Text {
-  drawing = read(source.lines(picture), :top)
+  drawing = read(source.split_lines(picture), :top)
   rows = drawing.rows.map(row => row.map(pin => pin.written()).join(", ")).join(" / ")
   "{rows} {drawing.markers.map(spot => (spot.row, spot.column))}"
 }
@@ -132,7 +132,7 @@ test "outlines and leader lines are skipped" {
   expect summary(each(upright, sideways)) == "VEE load -12V, GND / D- io 3.3V, NC [(0, 0)]"
 }
 
-test "a line that touches a word is refused, whatever else that breaks" {
+test "a stroke that touches a word is refused, whatever else that breaks" {
   (row, word) = each(
     ("GND * o---- VCC supply 5V", "o----"),
     ("GND * o ---NC", "---NC"),
@@ -145,7 +145,7 @@ test "a line that touches a word is refused, whatever else that breaks" {
     == "2: `{word}` runs into a line: leave a space between the line and the word"
 }
 
-test "shorter runs are part of a name, and lines in comments or of box drawing aren't" {
+test "shorter runs are part of a name, and strokes in comments or of box drawing aren't" {
   name = each("D-", "V++", "-12V", "--A--", "A==B+-C")
   expect summary("# ----{name}\n{name} nc───* o|----|────GND") == "{name} nc, GND [(0, 0)]"
 }
@@ -157,7 +157,7 @@ test "a sign that has strayed from its voltage isn't taken for a leader line" {
 const unclear_sign =
   "the line before the voltage could be a sign: remove it, or write the sign as in -12V"
 
-test "a line before a voltage could be its sign, so it's refused" {
+test "a stroke before a voltage could be its sign, so it's refused" {
   voltage = each("-- 12V", "+- 12V", "─12V", "─ 12V", "━━12V", "╌12V", "┼12V", "== 12V", "-- | 12V")
   expect refusal("VEE load {voltage} * o GND")
     == "1: can't read `VEE load 12V`, the label of the left pin: {unclear_sign}"
@@ -171,7 +171,7 @@ test "a stroke before or just above a voltage that's read downward is refused" {
     .ends_with("can't read `VEE load 12V`, the label of the pin in column 4: {unclear_sign}")
 }
 
-test "another pin's word doesn't hide the line above a voltage" {
+test "another pin's word doesn't hide the stroke above a voltage" {
   picture = """
     VEE
     load
@@ -190,12 +190,12 @@ test "a tab doesn't hide the stroke above a voltage" {
   expect refusal(picture) == "3: a tab has no fixed width, so a sideways picture has to use spaces"
 }
 
-test "a line above a voltage is a table's rule only if it's wider" {
+test "a stroke above a voltage is a table's rule only if it's wider" {
   expect refusal("VEE\nload\n---\n12V\n*\no\nGND").ends_with(unclear_sign)
   expect refusal("VEE\nload\n----\n12V\n*\no\nGND") == "accepted"
 }
 
-test "lines that can't be a sign are still skipped" {
+test "strokes that can't be a sign are still skipped" {
   upright = """
     -- VEE -- load | -12V ─ * o ─ GND
          D- io │ 3.3V ───── o o ─ NC

@@ -1,6 +1,6 @@
 // Reads a line such as `connector: H1`.
 import unicode
-import ./source { TextLine }
+import ./source { Line }
 
 // Returns what comes before the colon, in small letters, or none if there's no colon.
 pub fn keyword(line: Str) -> Text? {
@@ -9,7 +9,7 @@ pub fn keyword(line: Str) -> Text? {
 }
 
 // Returns what can be seen after the colon, with single spaces, or none if there's nothing.
-pub fn value(line: TextLine) -> Text? {
+pub fn value(line: Line) -> Text? {
   seen = visible(try line.text.cut(':').1)
 
   // As part of the name, it would make one board or connector into two.

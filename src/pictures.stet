@@ -2,7 +2,7 @@
 import ./drawings
 import ./headings
 import ./orientation { Pinout, View }
-import ./source { Line, Refusal, TextLine }
+import ./source { Line, Refusal, SplitLine }
 
 pub data Picture { board: Text, connector: Text, pinout: Pinout, file: Text, line: Int }
 
@@ -10,10 +10,10 @@ pub fn Picture.title(self) -> Text { "{@board}'s {@connector}" }
 
 type Field = board | connector | view
 
-fn field_of(line: Line) -> Field? { Field.from_name(try headings.keyword(line.text)) }
+fn field_of(line: SplitLine) -> Field? { Field.from_name(try headings.keyword(line.whole.text)) }
 
 pub fn read_all(file: Str, text: Str) -> List<Picture> {
-  lines = source.lines(text)
+  lines = source.split_lines(text)
   if lines.is_empty() { fail Refusal { line: 1, reason: "there's no picture here" } }
 
   var found = List<Picture>(), rest = lines[..]
@@ -21,7 +21,7 @@ pub fn read_all(file: Str, text: Str) -> List<Picture> {
     heading = rest[..rest.find_where(line => field_of(line) is none) else rest.size]
     below = rest[heading.size..]
     drawing = below[..below.find_where(line => field_of(line) is not none) else below.size]
-    found.push(read(file, rest[0], heading, drawing))
+    found.push(read(file, rest[0].whole, heading, drawing))
     rest = below[drawing.size..]
   }
 
@@ -29,7 +29,7 @@ pub fn read_all(file: Str, text: Str) -> List<Picture> {
 }
 
 // Nothing carries over from the picture before, so a view is never assumed.
-fn read(file: Str, first: Line, heading: [Line], drawing: [Line]) -> Picture {
+fn read(file: Str, first: Line, heading: [SplitLine], drawing: [SplitLine]) -> Picture {
   board = value(heading, :board) else fail first.refusal("a picture needs `board: NAME` above it")
   connector =
     value(heading, :connector) else fail first.refusal("a picture needs `connector: NAME` above it")
@@ -44,14 +44,14 @@ fn read(file: Str, first: Line, heading: [Line], drawing: [Line]) -> Picture {
 }
 
 // Returns none if the field's line is missing, or has nothing after its colon.
-fn value(heading: [Line], field: Field) -> Text? {
+fn value(heading: [SplitLine], field: Field) -> Text? {
   lines = heading.filter(line => field_of(line) == field)
   if lines.get(1) is some(second) {
-    fail second.refusal("this picture already has a `{field.name}:` line")
+    fail second.whole.refusal("this picture already has a `{field.name}:` line")
   }
 
   line = try lines.first()
-  headings.value(TextLine { number: line.number, text: line.text })
+  headings.value(line.whole)
 }
 
 fn parse_view(word: Str) -> View? {

@@ -2,7 +2,7 @@
 import unicode
 import ./headings
 import ./labels { Volts }
-import ./source { Refusal, TextLine }
+import ./source { Line, Refusal }
 
 const max_pins = 1000
 
@@ -36,7 +36,7 @@ pub fn Row.has_name(self, name: Str) -> Bool {
 pub fn pin_key(name: Str) -> Text { unicode.name_key(headings.visible(name)) }
 
 pub fn read(text: Str) -> Plan {
-  lines = source.text_lines(text)
+  lines = source.lines(text)
   if lines.is_empty() {
     fail Refusal { line: 1, reason: "there's no connector in this plan" }
   }
@@ -57,11 +57,11 @@ pub fn read(text: Str) -> Plan {
   Plan { sections }
 }
 
-fn value(line: TextLine, keyword: Str) -> Text? {
+fn value(line: Line, keyword: Str) -> Text? {
   if headings.keyword(line.text) == keyword { headings.value(line) } else { none }
 }
 
-fn read_section(connector: Str, heading: TextLine, lines: [TextLine]) -> Section {
+fn read_section(connector: Str, heading: Line, lines: [Line]) -> Section {
   count_line = lines.first() else fail heading.refusal("this heading needs `pins: COUNT` below it")
   var pins = List<Frozen<Row>?>.filled(read_count(count_line), none)
   for line in lines[1..] {
@@ -78,7 +78,7 @@ fn read_section(connector: Str, heading: TextLine, lines: [TextLine]) -> Section
   Section { connector, pins }
 }
 
-fn read_count(line: TextLine) -> Int {
+fn read_count(line: Line) -> Int {
   word = value(line, "pins") else fail line.refusal("expected `pins: COUNT` below the connector")
   if word.parse_digits(10) is some(count) and 2 <= count <= max_pins and count % 2 == 0 {
     return count
@@ -88,7 +88,7 @@ fn read_count(line: TextLine) -> Int {
 }
 
 // Returns the word that lists the pins, and the rest of the row.
-fn read_row(line: TextLine) -> (Str, Frozen<Row>) {
+fn read_row(line: Line) -> (Str, Frozen<Row>) {
   words = unicode.words(line.text)
   is_required = words.size == 4 and words[3].equals_no_case_ascii("required")
   if words.size != 3 and not is_required {
@@ -105,7 +105,7 @@ fn read_row(line: TextLine) -> (Str, Frozen<Row>) {
 }
 
 // Returns the first and last numbers of a range such as 29-30. For one number, they're the same.
-fn read_range(line: TextLine, range: Str, count: Int) -> (Int, Int) {
+fn read_range(line: Line, range: Str, count: Int) -> (Int, Int) {
   (start, end) = range.cut('-')
   first = read_pin(line, start, count)
   last = read_pin(line, end else return (first, first), count)
@@ -113,7 +113,7 @@ fn read_range(line: TextLine, range: Str, count: Int) -> (Int, Int) {
   (first, last)
 }
 
-fn read_pin(line: TextLine, word: Str, count: Int) -> Int {
+fn read_pin(line: Line, word: Str, count: Int) -> Int {
   if word.parse_digits(10) is some(number) and 1 <= number <= count { return number }
   fail line.refusal("expected a pin's number from 1 to {count}, but found `{word}`")
 }

@@ -10,7 +10,10 @@ fn first_role(lines: [Text], is_below: Bool) -> Role? {
   rest: List<Text> = ["        *       o", "        o       o"]
   others: List<Text> = ["        NC      NC"]
   picture = if is_below { others + rest + lines } else { lines + rest + others }
-  drawing = drawings.read(source.lines(picture.join("\n")), :top) catch Refusal(_) { return none }
+  drawing = drawings.read(source.split_lines(picture.join("\n")), :top) catch Refusal(_) {
+    return none
+  }
+
   drawing.rows[if is_below { 1 } else { 0 }][0].role
 }
 
