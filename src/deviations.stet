@@ -1,5 +1,6 @@
 // Which pins are off plan.
 import ./labels { Label, Volts }
+import ./names { pin_key }
 import ./pictures { Picture }
 import ./plans { Plan, Row, Section }
 import ./problems { Tolerance }
@@ -87,7 +88,7 @@ pub spec fn obeys(label: Label, planned: Frozen<Row>?, tolerance: Tolerance) -> 
 spec fn allows(planned: Frozen<Row>?, name: Str, volts: Volts, tolerance: Tolerance) -> Bool {
   planned is some(row)
     and problems.are_near(volts, row.volts, tolerance)
-    and any allowed in row.names { plans.pin_key(allowed) == plans.pin_key(name) }
+    and any allowed in row.names { pin_key(allowed) == pin_key(name) }
 }
 
 pub spec fn has(contact: [Label], planned: Frozen<Row>?, tolerance: Tolerance) -> Bool {
@@ -136,6 +137,12 @@ pub spec fn is_drawn(key: Str, all: [Picture]) -> Bool {
   any picture in all { connector_key(picture) == key }
 }
 
+// A plan and its pictures agree on a connector's key, so one that's planned is always found.
+pub proof fn a_planned_connector_is_found(plan: Plan, key: Str, picture: Picture) {
+  require plan.sections.get(key) is some(section) and section.connector == picture.connector
+  claim connector_key(picture) == key
+}
+
 // Whatever the rule is, a contact that passes mustn't join two signals where one name was agreed,
 // as with SDA on SCL.
 pub proof fn signals_are_not_crossed(
@@ -147,8 +154,7 @@ pub proof fn signals_are_not_crossed(
 ) {
   require culprits(contact, planned, tolerance).is_empty(), contact.has(a), contact.has(b)
   require a.role is not :unconnected, b.role is not :unconnected
-  claim planned is some(row)
-    and if row.names.size == 1 { plans.pin_key(a.name) == plans.pin_key(b.name) }
+  claim planned is some(row) and if row.names.size == 1 { pin_key(a.name) == pin_key(b.name) }
 }
 
 // Nor may it leave a board without a ground that's required, or put a live supply there.

@@ -10,7 +10,7 @@ pub fn Picture.title(self) -> Text { "{@board}'s {@connector}" }
 
 type Field = board | connector | view
 
-fn field_of(line: SplitLine) -> Field? { Field.from_name(try headings.keyword(line.whole.text)) }
+fn field_of(line: SplitLine) -> Field? { Field.from_name(try headings.keyword(line.whole)) }
 
 pub fn read_all(file: Str, text: Str) -> List<Picture> {
   lines = source.split_lines(text)
@@ -30,10 +30,9 @@ pub fn read_all(file: Str, text: Str) -> List<Picture> {
 
 // Nothing carries over from the picture before, so a view is never assumed.
 fn read(file: Str, first: Line, heading: [SplitLine], drawing: [SplitLine]) -> Picture {
-  board = value(heading, :board) else fail first.refusal("a picture needs `board: NAME` above it")
-  connector =
-    value(heading, :connector) else fail first.refusal("a picture needs `connector: NAME` above it")
-  view = if value(heading, :view) is some(word) { parse_view(word) } else { none }
+  board = read_name(first, heading, :board)
+  connector = read_name(first, heading, :connector)
+  view = read_view(heading)
   if drawing.is_empty() { fail first.refusal("this heading has no drawing below it") }
 
   pinout = orientation.orient(drawings.read(drawing, view)) catch orientation.Undetermined(cause) {
@@ -43,21 +42,25 @@ fn read(file: Str, first: Line, heading: [SplitLine], drawing: [SplitLine]) -> P
   Picture { board, connector, pinout, file, line: first.number }
 }
 
-// Returns none if the field's line is missing, or has nothing after its colon.
-fn value(heading: [SplitLine], field: Field) -> Text? {
-  lines = heading.filter(line => field_of(line) == field)
-  if lines.get(1) is some(second) {
-    fail second.whole.refusal("this picture already has a `{field.name}:` line")
-  }
-
-  line = try lines.first()
-  headings.value(line.whole)
+fn read_name(first: Line, heading: [SplitLine], field: Field) -> Text {
+  name = if line_for(heading, field) is some(line) { headings.name(line, field.name) } else { none }
+  name else fail first.refusal("a picture needs `{field.name}: NAME` above it")
 }
 
-fn parse_view(word: Str) -> View? {
+fn read_view(heading: [SplitLine]) -> View? {
+  word = try headings.value(try line_for(heading, :view))
   match word.lower_ascii() {
     "top" => :top
     "underside" | "bottom" => :underside
     else => none
   }
+}
+
+fn line_for(heading: [SplitLine], field: Field) -> Line? {
+  lines = heading.filter_map(line => if field_of(line) == field { line.whole } else { none })
+  if lines.get(1) is some(second) {
+    fail second.refusal("this picture already has a `{field.name}:` line")
+  }
+
+  lines.first()
 }

@@ -2,6 +2,7 @@
 import unicode
 import ./headings
 import ./labels { Volts }
+import ./names { pin_key }
 import ./source { Line, Refusal }
 
 const max_pins = 1000
@@ -32,9 +33,6 @@ pub fn Row.has_name(self, name: Str) -> Bool {
   @keys.has(pin_key(name))
 }
 
-// Pins' names match as connectors' names do, which lose their invisible characters as they're read.
-pub fn pin_key(name: Str) -> Text { unicode.name_key(headings.visible(name)) }
-
 pub fn read(text: Str) -> Plan {
   lines = source.lines(text)
   if lines.is_empty() {
@@ -43,13 +41,12 @@ pub fn read(text: Str) -> Plan {
 
   var sections = Map<Text, Section>(), rest = lines[..]
   while rest.first() is some(heading) {
-    connector = value(heading, "connector")
-      else fail heading.refusal("a plan's section has to begin with `connector: NAME`")
-    key = unicode.name_key(connector)
+    connector = read_connector(heading)
+    key = names.key(connector)
     if sections.has(key) { fail heading.refusal("{connector} is already in the plan") }
 
     below = rest[1..]
-    size = below.find_where(line => headings.keyword(line.text) == "connector") else below.size
+    size = below.find_where(line => begins_section(line)) else below.size
     sections[key] = read_section(connector, heading, below[..size])
     rest = below[size..]
   }
@@ -57,8 +54,11 @@ pub fn read(text: Str) -> Plan {
   Plan { sections }
 }
 
-fn value(line: Line, keyword: Str) -> Text? {
-  if headings.keyword(line.text) == keyword { headings.value(line) } else { none }
+fn begins_section(line: Line) -> Bool { headings.keyword(line) == "connector" }
+
+fn read_connector(line: Line) -> Text {
+  name = if begins_section(line) { headings.name(line, "connector") } else { none }
+  name else fail line.refusal("a plan's section has to begin with `connector: NAME`")
 }
 
 fn read_section(connector: Str, heading: Line, lines: [Line]) -> Section {
@@ -79,7 +79,8 @@ fn read_section(connector: Str, heading: Line, lines: [Line]) -> Section {
 }
 
 fn read_count(line: Line) -> Int {
-  word = value(line, "pins") else fail line.refusal("expected `pins: COUNT` below the connector")
+  given = if headings.keyword(line) == "pins" { headings.value(line) } else { none }
+  word = given else fail line.refusal("expected `pins: COUNT` below the connector")
   if word.parse_digits(10) is some(count) and 2 <= count <= max_pins and count % 2 == 0 {
     return count
   }
@@ -95,13 +96,13 @@ fn read_row(line: Line) -> (Str, Frozen<Row>) {
     fail line.refusal("expected pins, names and a voltage, as in `29-30,32 GND 0V required`")
   }
 
-  names = words[1].split(',').map(name => "{name}")
-  keys = Set.of(names.map(name => pin_key(name)))
+  allowed = words[1].split(',').map(name => "{name}")
+  keys = Set.of(allowed.map(name => pin_key(name)))
   if keys.has("") { fail line.refusal("`{words[1]}` has an empty name") }
 
   volts = labels.parse_volts(words[2])
     else fail line.refusal("can't read this row: {labels.BadLabel.bad_voltage.advice}")
-  (words[0], Frozen.of(Row { names, keys, volts, is_required }))
+  (words[0], Frozen.of(Row { names: allowed, keys, volts, is_required }))
 }
 
 // Returns the first and last numbers of a range such as 29-30. For one number, they're the same.

@@ -70,11 +70,6 @@ fn is_comment(line: Str) -> Bool {
   unicode.trim(line).starts_with("#") and pieces.split(line).first()?.text == "#"
 }
 
-pub fn has_comment_or_outline(text: Str) -> Bool {
-  pieces.split(text).any(piece => piece.is_stroke() or piece.text == "#")
-    or text.chars.any(char => pieces.is_upright_bar(char))
-}
-
 fn is_line_break(char: Char) -> Bool {
   char is '\n' | '\u{b}' | '\u{c}' | '\r' | '\u{85}' | '\u{2028}' | '\u{2029}'
 }

@@ -1,6 +1,7 @@
 // Plugs the boards together, to find which pins meet.
 import unicode
 import ./labels { Label }
+import ./names
 import ./pictures { Picture }
 
 // One connector of the stack, with the picture of it from each board that has it. Pictures of one
@@ -37,8 +38,8 @@ pub fn Misfit.reason(self) -> Text {
   }
 }
 
-pub fn board_key(picture: Picture) -> Text { unicode.name_key(picture.board) }
-pub fn connector_key(picture: Picture) -> Text { unicode.name_key(picture.connector) }
+pub fn board_key(picture: Picture) -> Text { names.key(picture.board) }
+pub fn connector_key(picture: Picture) -> Text { names.key(picture.connector) }
 
 pub fn assemble(all: [Picture]) -> List<Joint> {
   // Pictures are refused if two of them don't fit, and for no other reason.
@@ -148,6 +149,7 @@ spec fn all_fit(mates: [Picture]) -> Bool {
   }
 }
 
+// This doesn't call `board_key`, so that a slip there can't change it too.
 spec fn fits(a: Picture, b: Picture) -> Bool {
   unicode.name_key(a.board) != unicode.name_key(b.board)
     and a.pinout.pins.size == b.pinout.pins.size
