@@ -13,7 +13,8 @@ pub type Pieces { rest: Str, column: Int }
 pub fn split(text: Str) -> Pieces { Pieces { rest: text, column: 0 } }
 
 pub Pieces is Iterator {
-  fn next(edit self) -> Piece? {
+  // This runs for every word, and is measurably slower if it isn't inline.
+  inline fn next(edit self) -> Piece? {
     (gap, after_gap) = unicode.split_prefix_where(@rest, char => is_gap(char))
     is_box = is_box_drawing(try after_gap.chars.first())
     (text, after_text) = unicode.split_prefix_where(
