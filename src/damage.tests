@@ -1,9 +1,9 @@
 // Damages pictures as a slip of the hand would, and checks that each is refused or read as drawn.
 import random { Rng }
-import ./pictures { Picture }
+import ./helpers { pick, read_or_none, read_pictures, refusal }
 import ./plain_reader
 import ./sketches { Header, Sketch, draw, draw_all }
-import ./source { Refusal }
+import ./source
 
 const slips = [
   " ",
@@ -35,7 +35,7 @@ fn damaged(text: Str, edit rng: Rng) -> Text {
   var lines = text.lines().map(line => line.char_list().map(char => "{char}"))
   (row, other) = (rng.below(lines.size), rng.below(lines.size))
   at = rng.below(lines[row].size + 1)
-  slip: Text = slips[rng.below(slips.size)]
+  slip: Text = pick(slips, edit rng)
   match rng.below(7) {
     0 => lines[row].insert(at, slip)
     1 => if at < lines[row].size { lines[row][at] = slip }
@@ -47,10 +47,6 @@ fn damaged(text: Str, edit rng: Rng) -> Text {
   }
 
   lines.map(line => line.join("")).join("\n")
-}
-
-fn read_or_none(text: Str) -> List<Picture>? {
-  pictures.read_all("f", text) catch _ { return none }
 }
 
 test "a damaged picture is refused, or has every word on the pin where it's drawn" (
@@ -86,11 +82,6 @@ test "the example is refused or read as drawn, with any character cut, or a spac
   }
 }
 
-fn refusal(text: Str) -> Refusal? {
-  _ = pictures.read_all("f", text) catch refused { return refused }
-  none
-}
-
 test "a stroke that touches any word of a drawing is refused there, with what to mend" (
   header: Header,
   sketch: Sketch,
@@ -99,14 +90,13 @@ test "a stroke that touches any word of a drawing is refused there, with what to
   var rng = random.new(seed)
   text = draw(sketch, 0, header)
   drawing = source.split_lines(text).filter(line => not line.whole.text.has(':'))
-  line = drawing[rng.below(drawing.size)]
-  word = line.words[rng.below(line.words.size)].text
-  leader = List.filled_by(3 + rng.below(4), _ => ["-", "+", "="][rng.below(3)]).join("")
+  line = pick(drawing, edit rng)
+  word = pick(line.words, edit rng).text
+  leader = List.filled_by(3 + rng.below(4), _ => pick(["-", "+", "="], edit rng)).join("")
   touched = each("{leader}{word}", "{word}{leader}", "{word}{leader}{word}")
 
   var lines = text.lines().map(it => "{it}")
   lines[line.whole.number - 1] = line.whole.text.replace(word, touched)
-  expect refusal(lines.join("\n")) is some(refused)
-    and refused.line == line.whole.number
-    and refused.reason.contains("leave a space")
+  message = refusal(read_pictures, lines.join("\n"))
+  expect message.starts_with("{line.whole.number}: ") and message.contains("leave a space")
 }

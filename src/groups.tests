@@ -1,6 +1,6 @@
 // Wires up boards at random, and compares the whole report with what a slow search expects.
 import random
-import ./pictures
+import ./helpers { read_pictures }
 import ./report { Report }
 
 // There are few names, so that they often meet. A board and a connector can have the same one.
@@ -21,7 +21,7 @@ fn check(sockets: [Socket]) -> Report {
       + "view: top\n{label} * o GND\n"
   })
 
-  report.check(pictures.read_all("f", drawn.join("")))
+  report.check(read_pictures(drawn.join("")))
 }
 
 // Keeps the first socket that has each key.

@@ -1,12 +1,12 @@
 // What's written around a name mustn't make it a different name, or pins that meet would never be
 // compared.
 import unicode
-import ./pictures
+import ./helpers { read_or_none, read_pictures }
 import ./report { Report }
 import ./sketches { Header, Sketch, draw, draw_all }
 import ./source { Refusal }
 
-fn check(text: Str) -> Report { report.check(pictures.read_all("f", text)) }
+fn check(text: Str) -> Report { report.check(read_pictures(text)) }
 
 // The characters that Unicode says aren't shown, apart from those that are refused as controls.
 const invisibles: List<Char> = (unicode.property_ranges("Default_Ignorable_Code_Point")
@@ -22,10 +22,10 @@ test "no invisible character changes a name, wherever in it that is" {
   picture = "board: Main board\nconnector: Café 1\nview: top\nGND * o NC"
   name = each("Main board", "Café 1").char_list().map(char => "{char}")
   at = each(0..=name.size)
-  plain = pictures.read_all("f", picture)
+  plain = read_pictures(picture)
   for char in invisibles {
     typed = "{name[..at].join("")}{char}{name[at..].join("")}"
-    expect (char, pictures.read_all("f", picture.replace(name.join(""), typed))) == (char, plain)
+    expect (char, read_pictures(picture.replace(name.join(""), typed))) == (char, plain)
   }
 }
 
@@ -60,16 +60,13 @@ test "blanks beside a name change nothing, and a comment or an outline is refuse
   }
 }
 
-fn is_accepted(board: Str, connector: Str) -> Bool {
-  text = "board: {board}\nconnector: {connector}\nview: top\nGND * o NC"
-  _ = pictures.read_all("f", text) catch _ { return false }
-  true
-}
-
 test "a board may have just the names that a connector may" {
+  rest = "view: top\nGND * o NC"
   pieces = ["", "A", " ", "#", "-", "=", "|", "─", "\u{200b}"]
   pairs = pieces.flat_map(a => pieces.map(b => "{a}{b}"))
   for name in pairs.flat_map(a => pairs.map(b => "{a}{b}")) {
-    expect (name, is_accepted(name, "H1")) == (name, is_accepted("A", name))
+    as_board = read_or_none("board: {name}\nconnector: H1\n{rest}")
+    as_connector = read_or_none("board: A\nconnector: {name}\n{rest}")
+    expect (name, as_board is none) == (name, as_connector is none)
   }
 }

@@ -2,8 +2,8 @@
 // README.md's rules give. The problems that need no plan are taken from a run without one.
 import random { Rng }
 import unicode
+import ./helpers { pick, read_pictures }
 import ./labels { Label, Role, Volts }
-import ./pictures
 import ./plans
 import ./problems { Tolerance }
 import ./report { Report }
@@ -17,7 +17,6 @@ data Drawn { board: Text, connector: Text, pins: List<Label> }
 const names: List<Text> = ["TX", "RX", "GND", "NC"]
 const voltages: List<Volts> = [0, 3.3, -3.3, 0.1, -0.1]
 
-fn pick<T: Copy>(choices: [T], edit rng: Rng) -> T { choices[rng.below(choices.size)] }
 fn any_case(name: Str, edit rng: Rng) -> Text { pick(["{name}", name.lower_ascii()], edit rng) }
 
 fn make_section(connector: Str, edit rng: Rng) -> Planned {
@@ -243,7 +242,7 @@ fn make_stack(edit rng: Rng) -> (List<Planned>, List<Drawn>) {
 }
 
 fn compare_with_model(plan: [Planned], all: [Drawn], tolerance: Tolerance, edit rng: Rng) {
-  read = pictures.read_all("f", all.map(it => draw(it, edit rng)).join(""))
+  read = read_pictures(all.map(it => draw(it, edit rng)).join(""))
   agreed = plans.read(plan.map(it => write_section(it, edit rng)).join(""))
   unplanned = report.check(read, none, tolerance).text
   expect report.check(read, agreed, tolerance)

@@ -1,7 +1,7 @@
 // Builds a stack whose contacts are known, draws each board in any of the eight ways, and checks
 // that the report shows those contacts.
 import tasks
-import ./pictures
+import ./helpers { read_pictures }
 import ./plain_reader
 import ./plans
 import ./report
@@ -15,7 +15,7 @@ test "however the boards are drawn, the same pins meet" (
   others: List<Sketch>,
 ) {
   boards = [first] + others
-  all = pictures.read_all("f", draw_all(boards, header))
+  all = read_pictures(draw_all(boards, header))
   joints = stack.assemble(all)
   expect joints.size == 1 and joints[0].pin_count() == 2 * header.pairs
   for pin in 0..2 * header.pairs {
@@ -24,7 +24,7 @@ test "however the boards are drawn, the same pins meet" (
   }
 
   plain = boards.map(it => Sketch { ..it, is_underside: false, turns: 0, has_labels_aside: true })
-  expect report.check(all) == report.check(pictures.read_all("f", draw_all(plain, header)))
+  expect report.check(all) == report.check(read_pictures(draw_all(plain, header)))
 }
 
 test "however the boards are drawn, the same pins are off plan" (
@@ -43,8 +43,8 @@ test "however the boards are drawn, the same pins are off plan" (
 
   plan = plans.read(text)
   plain = boards.map(it => Sketch { ..it, is_underside: false, turns: 0, has_labels_aside: true })
-  expect report.check(pictures.read_all("f", draw_all(boards, header)), plan)
-    == report.check(pictures.read_all("f", draw_all(plain, header)), plan)
+  expect report.check(read_pictures(draw_all(boards, header)), plan)
+    == report.check(read_pictures(draw_all(plain, header)), plan)
 }
 
 test "a board whose marker is on the other side is refused, wherever it's drawn" (
@@ -53,7 +53,7 @@ test "a board whose marker is on the other side is refused, wherever it's drawn"
   second: Sketch,
 ) {
   mirrored = Header { ..header, is_marked_right: not header.is_marked_right }
-  all = pictures.read_all("f", draw(first, 0, header) + draw(second, 1, mirrored))
+  all = read_pictures(draw(first, 0, header) + draw(second, 1, mirrored))
   if header.pairs > 2 {
     expect report.check(all) fails stack.Misfit { cause: :mirrored, .. }
   } else {
@@ -67,9 +67,7 @@ test "the table has each contact's labels, and flags just the pins that have a p
   others: List<Sketch>,
 ) {
   boards = [first] + others.first_items(4)
-  lines = report.check(pictures.read_all("f", draw_all(boards, header))).text
-    .lines()
-    .map(line => "{line}")
+  lines = report.check(read_pictures(draw_all(boards, header))).text.lines().map(line => "{line}")
   expect lines[1].words().list().join(" ")
     == "Pin {List.filled_by(boards.size, board => "B{board}").join(" ")}"
   for pin in 0..2 * header.pairs {
@@ -100,7 +98,7 @@ test "damaged input is read as drawn or refused, and never panics or hangs" (
   var text = ""
   for char in chars { text.push_char(char) }
   found = tasks.isolated(limits: tasks.Limits { cpu: :total(1s), memory: 1 << 28 }, () => {
-    all = pictures.read_all("f", text) catch source.Refusal(_) { return none }
+    all = read_pictures(text) catch source.Refusal(_) { return none }
     _ = report.check(all) catch stack.Misfit(_) {}
     some(all)
   })
@@ -125,6 +123,6 @@ test "files that are joined into one get the same report as when they're read ap
     "{mark}{title}{draw(saved.sketch, board, header)}{footer}"
   })
 
-  expect report.check(pictures.read_all("f", files.join("")))
-    == report.check(files.flat_map(file => pictures.read_all("f", file)))
+  expect report.check(read_pictures(files.join("")))
+    == report.check(files.flat_map(file => read_pictures(file)))
 }

@@ -1,7 +1,8 @@
 // A label that's read downward is refused if there's a dash between its role and its voltage,
 // whatever the rest of the picture looks like.
-import random { Rng }
+import random
 import ./drawings
+import ./helpers { spread }
 import ./labels { Role }
 import ./source { Refusal }
 
@@ -17,16 +18,6 @@ fn first_role(lines: [Text], is_below: Bool) -> Role? {
   drawing.rows[if is_below { 1 } else { 0 }][0].role
 }
 
-// Spreads the words over nine lines, in order.
-fn spread(words: [Text], edit rng: Rng) -> List<Text> {
-  var column = copy words
-  while column.size < 9 {
-    column.insert(rng.below(column.size + 1), ["", "", "|"][rng.below(3)])
-  }
-
-  column
-}
-
 test "a dash is refused just when it could be a sign, whatever is beside it" (
   is_below: Bool,
   seed: u32,
@@ -34,8 +25,9 @@ test "a dash is refused just when it could be a sign, whatever is beside it" (
   var rng = random.new(seed), words: List<Text> = ["VEE", "load", "12V"]
   dash_at = each(0..=3)
   words.insert(dash_at, each("--", "─", " +-", "═══"))
-  first = spread(words, edit rng)
-  second = spread(["A", "--", "in", "5V"], edit rng)
+  fillers: List<Text> = ["", "", "|"]
+  first = spread(words, 9, fillers, edit rng)
+  second = spread(["A", "--", "in", "5V"], 9, fillers, edit rng)
   lines = List.filled_by(9, at => "        {first[at].pad_end(8)}{second[at]}")
 
   // On the same line as the other pin's voltage, the dash could be that one's sign.

@@ -1,6 +1,7 @@
 // Draws a board in any of the eight ways, and in a hand that a seed chooses.
 import random { Rng }
 import unicode
+import ./helpers { pick, spread }
 import ./labels { Label, Role }
 
 pub type Pairs = Int where 1 <= it <= 6
@@ -55,8 +56,6 @@ pub fn draw(sketch: Sketch, board: Int, header: Header) -> Text {
   lines.join(ending) + ending
 }
 
-fn pick(choices: [Str], edit rng: Rng) -> Text { choices[rng.below(choices.size)] }
-
 fn spelled(label: Label, edit rng: Rng) -> List<Text> {
   var words = label.written().words().map(word => "{word}")
   if rng.below(3) == 0 { words[1] = words[1].upper_ascii() }
@@ -99,9 +98,9 @@ fn sideways(rows: [List<Cell>], edit rng: Rng) -> List<Text> {
   divider = pick(["", "", "|", "║"], edit rng)
   for column in 0..rows[0].size {
     (upper, lower) = (rows[0][column], rows[1][column])
-    pieces = spread(upper.words, edit rng)
+    pieces = spread(upper.words, 4, [""], edit rng)
       + [leader, "", upper.glyph, lower.glyph, "", leader]
-      + spread(lower.words, edit rng)
+      + spread(lower.words, 4, [""], edit rng)
 
     // Any one of a word's columns may be the one that lines up with its pin.
     overhangs = pieces.map(piece => rng.below(max(unicode.display_width(piece), 1)))
@@ -118,12 +117,5 @@ fn sideways(rows: [List<Cell>], edit rng: Rng) -> List<Text> {
   outline = pick(["", "+{"-".repeat(edge)}+", "├{"─".repeat(edge)}┤"], edit rng)
   lines[half_height - 2] = outline
   lines[half_height + 1] = outline
-  lines
-}
-
-// Puts a label's words on four lines, in order.
-fn spread(words: [Text], edit rng: Rng) -> List<Text> {
-  var lines = copy words
-  while lines.size < 4 { lines.insert(rng.below(lines.size + 1), "") }
   lines
 }

@@ -1,3 +1,5 @@
+import ./helpers { read_pictures }
+
 const from_top = "view: top\na nc * o b nc\nc nc o o d nc\ne nc o o f nc\n"
 const from_below = "view: underside\nB nc o * A nc\nD nc o o C nc\nF nc o o E nc\n"
 
@@ -5,7 +7,7 @@ fn heading(board: Str, connector: Str) -> Text { "board: {board}\nconnector: {co
 
 // Returns the names that meet on each connector, or why the pictures don't fit.
 fn meetings(text: Str) -> Text {
-  joints = assemble(pictures.read_all("f", text)) catch Misfit(misfit) { return misfit.reason() }
+  joints = assemble(read_pictures(text)) catch Misfit(misfit) { return misfit.reason() }
   var found = List<Text>()
   for joint in joints {
     found.push("{joint.name()}:")
@@ -47,7 +49,7 @@ test "a misfit is caught wherever it comes among the pictures" {
     ((board, connector)) => heading(board, connector) + from_top
   )
   texts.insert(each(0..=3), drawing)
-  _ = assemble(pictures.read_all("f", texts.join(""))) catch Misfit(misfit) {
+  _ = assemble(read_pictures(texts.join(""))) catch Misfit(misfit) {
     expect misfit.cause == cause
     return
   }
