@@ -1,9 +1,12 @@
 // Damages pictures as a slip of the hand would, and checks that each is refused or read as drawn.
 import random { Rng }
+import tasks
 import ./helpers { pick, read_or_none, read_pictures, refusal }
 import ./plain_reader
+import ./report
 import ./sketches { Header, Sketch, draw, draw_all }
 import ./source
+import ./stack
 
 const slips = [
   " ",
@@ -65,6 +68,29 @@ test "a damaged picture is refused, or has every word on the pin where it's draw
     expect (next, found) == (next, plain_reader.read("f", next))
     if found is not none { text = next }
   }
+}
+
+test "damaged input is read as drawn or refused, and never panics or hangs" (
+  header: Header,
+  first: Sketch,
+  second: Sketch,
+  edits: List<(u16, Char?)>,
+) {
+  var chars = draw_all([first, second], header).char_list()
+  for (position, replacement) in edits.first_items(4) {
+    at = Int(position) % chars.size
+    if replacement is some(char) { chars[at] = char } else { _ = chars.remove(at) }
+  }
+
+  var text = ""
+  for char in chars { text.push_char(char) }
+  found = tasks.isolated(limits: tasks.Limits { cpu: :total(1s), memory: 1 << 28 }, () => {
+    all = read_pictures(text) catch source.Refusal(_) { return none }
+    _ = report.check(all) catch stack.Misfit(_) {}
+    some(all)
+  })
+
+  expect found == plain_reader.read("f", text)
 }
 
 const satellite: [u8] = embed "../examples/satellite.txt"

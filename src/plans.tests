@@ -1,3 +1,4 @@
+// Reading a plan's text. plan_model.tests checks boards against plans.
 const heading = "connector: H1\npins: 4\n"
 
 // Returns what the plan says of each pin, or why it's refused.

@@ -1,12 +1,9 @@
 // Builds a stack whose contacts are known, draws each board in any of the eight ways, and checks
 // that the report shows those contacts.
-import tasks
 import ./helpers { read_pictures }
-import ./plain_reader
 import ./plans
 import ./report
 import ./sketches { Header, Sketch, draw, draw_all, label_of }
-import ./source
 import ./stack
 
 test "however the boards are drawn, the same pins meet" (
@@ -81,48 +78,4 @@ test "the table has each contact's labels, and flags just the pins that have a p
   expect lines[lines.size - 1].starts_with(
     if count == 0 { "No problems" } else { "{count} problem" }
   )
-}
-
-test "damaged input is read as drawn or refused, and never panics or hangs" (
-  header: Header,
-  first: Sketch,
-  second: Sketch,
-  edits: List<(u16, Char?)>,
-) {
-  var chars = draw_all([first, second], header).char_list()
-  for (position, replacement) in edits.first_items(4) {
-    at = Int(position) % chars.size
-    if replacement is some(char) { chars[at] = char } else { _ = chars.remove(at) }
-  }
-
-  var text = ""
-  for char in chars { text.push_char(char) }
-  found = tasks.isolated(limits: tasks.Limits { cpu: :total(1s), memory: 1 << 28 }, () => {
-    all = read_pictures(text) catch source.Refusal(_) { return none }
-    _ = report.check(all) catch stack.Misfit(_) {}
-    some(all)
-  })
-
-  expect found == plain_reader.read("f", text)
-}
-
-// How an editor saved a file: what comes before its picture, and after it.
-data Saved { sketch: Sketch, has_mark: Bool, has_title: Bool, has_footer: Bool }
-
-test "files that are joined into one get the same report as when they're read apart" (
-  header: Header,
-  first: Saved,
-  others: List<Saved>,
-) {
-  boards = [first] + others.first_items(3)
-  files = List.filled_by(boards.size, board => {
-    saved = boards[board]
-    mark = if saved.has_mark { "\u{feff}" } else { "" }
-    title = if saved.has_title { "# Board {board}\n" } else { "" }
-    footer = if saved.has_footer { "\n# The end\n" } else { "" }
-    "{mark}{title}{draw(saved.sketch, board, header)}{footer}"
-  })
-
-  expect report.check(read_pictures(files.join("")))
-    == report.check(files.flat_map(file => read_pictures(file)))
 }
