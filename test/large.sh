@@ -1,6 +1,7 @@
 #!/bin/sh
 # Runs the built program on stacks far larger than any satellite's, with one problem at the far end.
 set -eu
+. "$(dirname "$0")/helpers.sh"
 
 # Draws $1 boards with $2 pairs of pins each. Every other board is sideways, from the underside.
 draw() {
@@ -28,11 +29,8 @@ draw() {
 
 check() {
   draw "$1" "$2" > stack
-  code=0
-  "$PROGRAM" stack > out || code=$?
-  [ "$code" = 1 ]
+  expect_report 1 "1 problem found." stack
   grep -q "^H1 pin $((2 * $2 - 1)): mismatched voltages: B1 (V supply 5V), .*B$1 (V load 9V)$" out
-  [ "$(tail -n 1 out)" = "1 problem found." ]
 }
 
 check 2 200000

@@ -2,15 +2,7 @@
 # Runs the built program on a chain of 20,000 boards with all of its connectors planned, and on the
 # largest connector that a plan can have.
 set -eu
-
-# Draws 20,000 boards, each joined to the next by a connector of its own.
-draw_chain() {
-  awk 'BEGIN {
-    for (link = 1; link < 20000; link++)
-      for (board = link; board <= link + 1; board++)
-        printf "board: B%d\nconnector: J%d\nview: top\nSDA io 3V3 * o GND\n", board, link
-  }'
-}
+. "$(dirname "$0")/helpers.sh"
 
 # Plans the chain's connectors in reverse, each with the lines in $1.
 plan_chain() {
@@ -19,25 +11,16 @@ plan_chain() {
   }'
 }
 
-# Expects the exit code $1 and the last line $2. Each run takes under a second. The limit is on
-# processor time, so a busy machine doesn't trip it.
-check() {
-  code=0
-  (ulimit -t 5; exec "$PROGRAM" --plan plan stack) > out || code=$?
-  [ "$code" = "$1" ]
-  [ "$(tail -n 1 out)" = "$2" ]
-}
-
-draw_chain > stack
+draw_chain n > stack
 plan_chain 'pins: 2\n1 SDA 3V3\n2 GND 0V required' > plan
-check 0 "No problems found."
+expect_report 0 "No problems found." --plan plan stack
 
 plan_chain 'pins: 2\n2 SDA 3V3\n1 GND 0V required' > plan
-check 1 "39,998 problems found."
+expect_report 1 "39,998 problems found." --plan plan stack
 [ "$(grep -c 'matches the plan backward' out)" = 39998 ]
 
 plan_chain 'pins: 1000\n1-1000 GND 0V required' > plan
-check 1 "19,999 problems found."
+expect_report 1 "19,999 problems found." --plan plan stack
 
 # 200 boards share 1000 pins, and the last board has no ground at the far end.
 awk 'BEGIN {
@@ -48,5 +31,5 @@ awk 'BEGIN {
   }
 }' > stack
 printf 'connector: H1\npins: 1000\n1-1000 GND 0V required\n' > plan
-check 1 "1 problem found."
+expect_report 1 "1 problem found." --plan plan stack
 grep -qx 'H1 pin 1000: off plan (GND 0V required): B200 (NC)' out

@@ -2,6 +2,7 @@
 # Runs the built program on 20,000 boards that share a contact, each at a voltage of its own, so
 # that comparing every pair would be too slow.
 set -eu
+. "$(dirname "$0")/helpers.sh"
 
 awk 'BEGIN {
   for (board = 0; board < 20000; board++) {
@@ -12,17 +13,8 @@ awk 'BEGIN {
 }' > stack
 printf 'connector: H1\npins: 20\n1 SDA 3V\n2-20 GND 0V required\n' > plan
 
-# Expects the exit code $2 and the last line $3 with the tolerance $1. Each run takes under a second.
-# The limit is on processor time, so a busy machine doesn't trip it.
-check() {
-  code=0
-  (ulimit -t 5; exec "$PROGRAM" --tolerance "$1" --plan plan stack) > out || code=$?
-  [ "$code" = "$2" ]
-  [ "$(tail -n 1 out)" = "$3" ]
-}
+expect_report 0 "No problems found." --tolerance 0.019999V --plan plan stack
 
-check 0.019999V 0 "No problems found."
-
-check 0.019998V 1 "2 problems found."
+expect_report 1 "2 problems found." --tolerance 0.019998V --plan plan stack
 [ "$(grep '^H1 pin 1: mismatched voltages: ' out | tr ',' '\n' | wc -l)" -eq 20000 ]
 grep -qx 'H1 pin 1: off plan (SDA 3V): B[0-9]* (SDA io 3.019999V)' out
