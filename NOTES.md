@@ -18,8 +18,7 @@ None.
 
 ## Other rules that a user would notice
 - The first refusal ends the run, and no table is printed. A file with no picture is refused.
-- Pictures of one connector are refused if their pin counts differ, or if two are from the same board. Pad a shorter header with NC.
-- A connector that only one board has counts as a problem, since its name may be misspelled. A board that's joined to no other is reported only in that way, and makes no group.
+- A board that's joined to no other makes no group, and is only reported for its connectors that meet nothing.
 - The line about separate stacks comes after the last connector's table and problems, and an empty line follows it. Each group lists its boards, and then every connector that any of them has. Groups, boards and connectors are in the order in which the input first names them, and are spelled as they are there.
 - Each picture has its own `board:`, `connector:` and `view:` lines, in any order, above its drawing.
 - Case doesn't matter in board and connector names, headings, roles or voltages. A pin is always a small `o`.
@@ -32,7 +31,6 @@ None.
 - A word that touches a line is refused before any other fault in its drawing is looked for. Any other character ends a run of line characters, even an invisible one.
 - A tab is refused in a sideways picture's labels and pins, and in any horizontal line above or among them.
 - A label has one voltage, and no range. One that's finer than a microvolt is refused, and never rounded.
-- A connector of four pins has no long side. Seen from the top with the marker at the top left, pin 2 is to the right of it.
 - A comment's `#` has to be the first thing on its line, with a blank, an upright bar, a box-drawing character or nothing next. So a row whose first pin is called `#` is skipped, unless an outline comes before it.
 - Files are UTF-8, and a byte-order mark at the start of any line is skipped, so they can be joined. Outside comments, a control character other than a tab is refused. In a comment, only a line break such as a lone CR is, since it would hide the lines after it.
 - A plan's headings, voltages, comments, empty lines and encoding follow the rules for pictures. But a plan has no outlines: a line of `-----` is refused, and in a row, `|` or `--` is a word like any other. A no-break space separates a row's words, as it does a label's.
