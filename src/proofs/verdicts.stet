@@ -19,14 +19,6 @@ pub proof fn no_problem_means_clean(
   prove (every judged in verdict.joints { judged.problem_count() == 0 })
     == every a in all { passes(pictures_of(all, connector_key(a)), plan, tolerance) }
 
-  prove (every a in all { passes(pictures_of(all, connector_key(a)), plan, tolerance) })
-    == ((every a in all { is_sound(pictures_of(all, connector_key(a)), tolerance) })
-      and if plan is some(agreed) {
-        every a in all {
-          deviations.is_planned(pictures_of(all, connector_key(a)), agreed, tolerance)
-        }
-      })
-
   if every a in all { is_sound(pictures_of(all, connector_key(a)), tolerance) } {
     sound_boards_are_joined_or_separate(all, tolerance)
   }
@@ -41,33 +33,6 @@ spec fn passes(mates: [Picture], plan: Plan?, tolerance: Tolerance) -> Bool {
 proof fn a_joint_with_no_problem_passes(judged: JointVerdict, plan: Plan?, tolerance: Tolerance) {
   require is_right_about_joint(judged, plan, tolerance)
   claim (judged.problem_count() == 0) == passes(judged.joint.pictures, plan, tolerance)
-
-  no_findings_means_no_problems(judged.joint, judged.standing, judged.findings, tolerance)
-}
-
-proof fn no_findings_means_no_problems(
-  joint: Joint,
-  standing: Standing,
-  found: [Finding],
-  tolerance: Tolerance,
-) {
-  require if standing is :lined_up(section) { section.pins.size == joint.pin_count() }
-  require are_the_findings(found, joint.pictures, standing, tolerance)
-  claim found.is_empty()
-    == ((every pin in 0..joint.pin_count() {
-      every problem: Problem {
-        not problems.has(meeting(joint.pictures, pin), problem, tolerance)
-      }
-    })
-      and if standing is :lined_up(section) {
-        deviations.all_follow(joint.pictures, section, tolerance)
-      })
-
-  prove every pin in 0..joint.pin_count() {
-    every at, picture in joint.pictures {
-      meeting(joint.pictures, pin)[at] == picture.pinout.pins[pin]
-    }
-  }
 }
 
 proof fn sound_boards_are_joined_or_separate(all: [Picture], tolerance: Tolerance) {
@@ -107,7 +72,6 @@ proof fn sound_mates_agree(all: [Picture], a: Picture, b: Picture, tolerance: To
 
   claim supplies_agree(a.pinout.pins, b.pinout.pins)
 
-  prove mates.has(a) and mates.has(b)
   if mates.find(a) is some(i) and mates.find(b) is some(j) {
     prove mates[0].pinout.pins.size == a.pinout.pins.size == b.pinout.pins.size
 
