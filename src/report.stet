@@ -108,6 +108,10 @@ fn pin_table(judged: JointVerdict) -> Text {
 // The problems of the connector as a whole come before those of its pins.
 fn problem_lines(judged: JointVerdict) -> List<Text> {
   claim result.size == judged.problem_count()
+  claim result.size
+    == judged.findings.size
+      + (if judged.joint.pictures.size == 1 { 1 } else { 0 })
+      + if judged.standing is :no_plan | :lined_up(_) { 0 } else { 1 }
 
   // The lines about pins are those of the findings, so none is about a problem that isn't there.
   claim every at, finding in judged.findings {
