@@ -10,7 +10,7 @@ None.
 4. A voltage is read exactly, with its sign, or else it's refused.
 5. In an accepted picture, the board's and the connector's names have no lone `#` or outline, and no pin's name has a run of three of `-`, `+` and `=`.
 6. Whatever the tolerance, the voltage of a `supply` or a `load` is always reported if it differs at all from that of another on its contact, or from the row of the plan that it's compared with. That holds when the boards form separate stacks too.
-7. Voltages on a contact that are further apart than the tolerance are always reported, whatever the order of the boards. Opposite signs never match, on a contact or in the plan. No `--tolerance` gives the same report as 0V, with which voltages only match if they're equal.
+7. Voltages on a contact that are further apart than the tolerance are always reported, whatever the order of the boards. Opposite signs never match, on a contact or in the plan. Without `--tolerance`, or with 0V, voltages only match if they're equal, and the two reports are the same.
 8. Outputs that compete, and inputs that nothing supplies, are always reported.
 9. A stack is only called clean if every picture was read, no problem was found, and every board is joined to every other, directly or through other boards. With a plan, its connectors and their sizes also have to be exactly the plan's, with no pin off plan.
 10. Boards that are all joined are never reported as separate stacks, whatever the order of the pictures and files.
